@@ -1,0 +1,66 @@
+// Decides whether a spelling is a word, and whether the birthday letter is silent in it.
+import ./words { Host, Voice }
+
+pub data Entry { host: Host, spelling: Text, said: Text, voice: Voice }
+
+pub const entries: List<Entry> = read_entries()
+
+fn read_entries() -> List<Entry> {
+  var found = List<Entry>()
+  for host in Host.all {
+    for voice in Voice.all {
+      for item in words.word_list(host, voice).words() {
+        (spelling, some(said)) = item.cut('=') else panic("a word has no pronunciation")
+        found.push(Entry { host, spelling, said, voice })
+      }
+    }
+  }
+
+  found
+}
+
+// Returns none for nonsense.
+pub fn look_up(host: Host, spelling: Str) -> Entry? {
+  entries.first_where(entry => entry.host == host and entry.spelling == spelling)
+}
+
+pub fn voice_in(host: Host, spelling: Str) -> Voice? { look_up(host, spelling)?.voice }
+
+// A mark made by hand could be a slip, so two other witnesses have to agree with each one. The
+// letter also has to appear just once, so that there's no doubt which one is meant.
+const is_every_mark_right: Bool = entries.all(is_marked_right)
+
+claim is_every_mark_right
+
+fn is_marked_right(entry: Entry) -> Bool {
+  is_silent = entry.voice == :silent
+  entry.spelling.count("{entry.host.letter}") == 1
+    and is_silent == is_spelled_silent(entry.host, entry.spelling)
+    and is_silent != is_sounded(entry.host, entry.said)
+}
+
+// The first witness is the rules of spelling that are taught in school.
+fn is_spelled_silent(host: Host, spelling: Str) -> Bool {
+  match host {
+    :k => spelling.starts_with("KN")
+    :b => spelling.trim_suffix("S").ends_with("MB")
+    :g => spelling.ends_with("GN") or spelling.contains("GH")
+    :w => spelling.starts_with("WR")
+    :u => spelling.starts_with("GUI") or spelling.starts_with("BUI")
+    :t => spelling.contains("STL")
+    :e => spelling.ends_with("E") and spelling != "CAFE"  // That one came from French.
+  }
+}
+
+// The second is whether the pronunciation has any sound that the letter could be making.
+fn is_sounded(host: Host, said: Str) -> Bool {
+  match host {
+    :k => said.has('k')
+    :b => said.has('b')
+    :g => said.has('g') or said.has('j') or said.has('f')
+    :w => said.has('w')
+    :u => said.has('u') or said.has('w') or said.contains("oo")
+    :t => said.has('t')
+    :e => said.has('-')  // A final E that's heard makes a second syllable.
+  }
+}

@@ -1,0 +1,65 @@
+// What a booth does to a word. If a word has a letter twice, the booth works on the last one.
+
+pub type Booth =
+  | add_first(letter: Char)
+  | add_last(letter: Char)
+  | add_after(anchor: Char, letter: Char)
+  | drop(letter: Char)
+  | swap(from: Char, to: Char)
+
+// A booth's work on one word, by position.
+pub type Change =
+  | insert(at: Size, letter: Char)
+  | remove(at: Size)
+  | replace(at: Size, letter: Char)
+
+// Reads a sign, which is one of "C+", "+S", "I+S", "-N" and "E>W".
+pub fn Booth.parse(sign: Str) -> Booth? {
+  match sign.char_list() {
+    ['+', letter] => Booth.add_last(letter)
+    ['-', letter] => Booth.drop(letter)
+    [letter, '+'] => Booth.add_first(letter)
+    [anchor, '+', letter] => Booth.add_after(anchor, letter)
+    [from, '>', to] => Booth.swap(from, to)
+    else => none
+  }
+}
+
+// Returns none if the word hasn't got the letter that the booth needs.
+pub fn Booth.change_to(self, word: [Char]) -> Change? {
+  match self {
+    :add_first(letter) => Change.insert(0, letter)
+    :add_last(letter) => Change.insert(word.size, letter)
+    :add_after(anchor, letter) => Change.insert((try find_last(word, anchor)) + 1, letter)
+    :drop(letter) => Change.remove(try find_last(word, letter))
+    :swap(from, to) => Change.replace(try find_last(word, from), to)
+  }
+}
+
+fn find_last(word: [Char], letter: Char) -> Size? { word.find_last_where(other => other == letter) }
+
+pub fn Booth.apply(self, word: [Char]) -> List<Char> {
+  claim result == word or is_one_letter_apart(word, result)
+
+  var letters: List<Char> = word
+  match (@change_to(word) else return letters) {
+    :insert(at, letter) => letters.insert(at, letter)
+    :remove(at) => _ = letters.remove(at)
+    :replace(at, letter) => letters[at] = letter
+  }
+
+  letters
+}
+
+pub fn Booth.respell(self, spelling: Str) -> Text {
+  @apply(spelling.char_list()).map(letter => "{letter}").join("")
+}
+
+spec fn is_one_letter_apart(a: [Char], b: [Char]) -> Bool {
+  is_added = any at in 0..b.size { without(b, at) == a }
+  is_dropped = any at in 0..a.size { without(a, at) == b }
+  is_swapped = a.size == b.size and any at in 0..a.size { without(a, at) == without(b, at) }
+  is_added or is_dropped or is_swapped
+}
+
+spec fn without(word: [Char], at: Int) -> [Char] { word[..at] + word[at + 1..] }

@@ -1,0 +1,40 @@
+const village = Town.parse("""
+   @  === E>W ===  .
+   |       |       |
+   .  ===  .  ===  -N
+   |               |
+   .  ===  .  ===  #
+  """)
+
+fn road_along(directions: Str) -> Road {
+  Road.following(village, directions) else panic("the road can't go that way")
+}
+
+fn refusal_after(directions: Str, heading: Heading) -> Refusal? {
+  var road = road_along(directions)
+  road.extend(road.end().toward(heading))
+}
+
+test "a step that's refused gives its reason" {
+  expect refusal_after("ESW", :north) == :crossing
+  expect refusal_after("EESW", :north) == :booth_used
+  expect refusal_after("ES", :south) == :no_street
+  expect refusal_after("", :west) == :no_street
+  expect refusal_after("EESS", :west) == :past_the_cake
+  expect refusal_after("EES", :south) is none
+}
+
+test "a road can't jump" { expect Road(village).refusal(village.cake) == :no_street }
+
+test "a corner that's rubbed out can be used again" {
+  var road = road_along("EESS")
+  road.cut_back_to(village.start)
+  expect not road.is_begun() and road.before_end() is none
+  expect road.extend(village.start.toward(:east)) is none
+  expect road.before_end() == village.start
+}
+
+test "booths are visited in the road's order" {
+  expect road_along("SEENW").visits()
+    == [Visit { distance: 3, booth: :drop('N') }, Visit { distance: 5, booth: :swap('E', 'W') }]
+}

@@ -1,0 +1,70 @@
+import ./dictionary
+import ./parade { Parade }
+import ./town { Heading }
+
+// Tries every road from here on, as far as its parade would get or could still win.
+fn explore(birthday: Birthday, edit road: Road, edit found: List<Parade>) {
+  marched = parade.march(birthday, road)
+  if not found.has(marched) { found.push(marched) }
+  if marched.ending == :sat_down or marched.stops.size < road.visits().size { return }
+
+  end = road.end()
+  for heading in Heading.all {
+    if road.extend(end.toward(heading)) is not none { continue }
+    explore(birthday, edit road, edit found)
+    road.cut_back_to(end)
+  }
+}
+
+fn every_parade(party: Party) -> List<Parade> {
+  var road = Road(party.town), found = List<Parade>()
+  explore(party.birthday, edit road, edit found)
+  found
+}
+
+// These have been read through, and none is an ordinary English word. A few, such as WITE and SUGH,
+// are old or dialect words, which the game doesn't take. If a town changes, read the new ones too.
+const known_nonsense = """
+  BAFE BAME BIFE BIME BUDTLE BUDTLED BUIDE BUIDES BUILDD BUILE BUILTS BUISE BUISES BUSTE BUSTES
+  BUSTLEDD BUSTLEDR BUSTLEH BUSTLERD BUSTLESD CALE CIKE CIME CJAMB CJAMBS CLAMB CLAMBS FAFE GUIDD
+  GUIE GUILL GUISD GUITE HUDTLE HUDTLED HUGHT HUSTE HUSTED HUSTES HUSTLEDD HUSTLESD HUTLE HUTLED
+  JIMB JIMBS KEE KEW KNEOL KNET KNEWD KNEWL KNEWN KNIB KNITL KNITN KNIW KNIWS KNOTD KNOTL KNOTN
+  KNOWD KNOWL KNOWND KOT KOTS KOW KOWS LAFE LIGET LIGH LIMBSO LUGHT NIGE NIGET NIGN NUGH NUGHT QUIDE
+  QUILD QUILE QUISE RUDTLED RUSTE RUSTER RUSTES RUSTLEDD RUSTLEDR RUSTLEH RUSTLERD RUSTLESD RUTLE
+  RUTLED RUTLER SIGET SIGNT SIME SUGH SUGHT SUSTLE SUSTLED TAFE TIFE WHOTE WITE WITES WOTE WRESTH
+  WRET WRETE WRETES WRETHE WRETHES WRETS WRISTE WRISTES WRISTHE WRISTHES WRITHS WROT WROTES WROTHE
+  """
+
+test "whatever a road can spell is in the dictionary, or is known to be nonsense" {
+  set_time_limit(120s)
+  var accepted = Set<Text>(), refused = Set<Text>()
+  for party in parties {
+    accepted.add(party.birthday.first_word)
+    for stop in every_parade(party).flat_map(marched => marched.stops) {
+      if stop.effect == :nonsense { refused.add(stop.word) } else { accepted.add(stop.word) }
+    }
+  }
+
+  expect refused == Set.of(known_nonsense.words().list().map(word => "{word}"))
+  expect accepted == Set.of(dictionary.entries.map(entry => entry.spelling))
+}
+
+test "each town's biggest blast is as it says, and each has a way to speak too soon" {
+  set_time_limit(120s)
+  party = parties[each(0..parties.size)]
+  found = every_parade(party)
+  expect found.filter(it => it.ending == :blast).map(it => it.breath).max() == party.most_breath
+  expect found.any(it => it.ending == :short_of_breath)
+}
+
+test "each party starts with its letter silent, in a place of its own" {
+  for party in parties {
+    expect dictionary.voice_in(party.birthday.host, party.birthday.first_word) == :silent
+    expect parties.count(other => other.place == party.place) == 1
+  }
+}
+
+test "the first party is the one in the brief" {
+  stops = parade.march(parties[0].birthday, parties[0].winning_road()).stops
+  expect stops.map(stop => stop.word) == ["KNEW", "KNOW", "KNOT", "KNIT", "KIT"]
+}

@@ -1,0 +1,21 @@
+// Where a town's corners are in the picture.
+import ../rules/town { Corner, Town }
+import ./sketch { Point }
+
+pub const width = 1000.0
+pub const height = 720.0
+
+const top_left = Point { x: 88.0, y: 122.0 }
+const bottom_right = Point { x: 912.0, y: 660.0 }
+
+fn block_size(town: Town) -> Point {
+  span = bottom_right - top_left
+  Point { x: span.x / F64(town.columns - 1), y: span.y / F64(town.rows - 1) }
+}
+
+// Corners are a little out of line, but by far too little for two streets to meet anywhere else.
+pub fn position(town: Town, corner: Corner) -> Point {
+  block = block_size(town)
+  on_grid = top_left + Point { x: F64(corner.column) * block.x, y: F64(corner.row) * block.y }
+  on_grid + sketch.jitter(corner.column * 17 + corner.row * 5, 7.0)
+}

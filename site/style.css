@@ -28,6 +28,14 @@
 html, body { background: var(--desk); color: var(--ink); }
 svg { stroke-linecap: round; stroke-linejoin: round; }
 
+button:not([role="tab"]) {
+  min-height: 2.6rem;
+  border: 2px solid var(--ink);
+  border-radius: var(--hand-drawn);
+  font-size: 1rem;
+  font-weight: bold;
+}
+
 .ink { color: var(--ink); }
 .red { color: var(--red); }
 .orange { color: var(--orange); }

@@ -1,13 +1,15 @@
 // The K Would Like a Word: draw a parade route that lets a silent letter save up its breath.
-import ./rules/parties { parties }
+import ./keys
+import ./views/controls { Controls }
 import ./views/lettering { Written }
 import ./views/town_map { TownMap }
 
 view Page() {
-  <main>
+  <main on.keydown={keys.press(event)}>
     <header><Title/></header>
     <div class="party">
-      <div class="stage"><TownMap party={parties[0]}/></div>
+      <div class="stage"><TownMap/></div>
+      <Controls/>
     </div>
   </main>
 }

@@ -19,3 +19,11 @@ pub fn position(town: Town, corner: Corner) -> Point {
   on_grid = top_left + Point { x: F64(corner.column) * block.x, y: F64(corner.row) * block.y }
   on_grid + sketch.jitter(corner.column * 17 + corner.row * 5, 7.0)
 }
+
+pub fn nearest_corner(town: Town, point: Point) -> Corner {
+  (block, offset) = (block_size(town), point - top_left)
+  Corner {
+    column: (offset.x / block.x).round().to_int_clamped(0, town.columns - 1),
+    row: (offset.y / block.y).round().to_int_clamped(0, town.rows - 1),
+  }
+}

@@ -1,25 +1,47 @@
-// The town, seen from above.
+// The town, seen from above, where the road is drawn.
 import ../art/layout { position }
-import ../rules/parties { Party }
+import ../art/sketch { Point }
+import ../game
 import ./cake { Cake }
+import ./route { Openings, Route, WaxCrayon }
 import ./scenery { Scenery }
 import ./stall { Stall }
 
-pub view TownMap(party: Party) {
-  live town = party.town
+// An event gives pixels on the screen, and the picture may be drawn at any size.
+fn point_of(event: PointerEvent) -> Point {
+  Point { x: event.x, y: event.y } * (layout.width / event.width)
+}
 
+live town = game.party.town
+
+// The crayon waits at the end of the road, but keeps off a booth's sign.
+live crayon_rest = position(@town, game.route.end())
+  + Point { y: if @town.booths.has(game.route.end()) { 30.0 } else { 6.0 } }
+
+pub view TownMap() {
   <svg
     id="map"
     viewBox="0 0 {layout.width} {layout.height}"
     role="group"
-    aria-label="Map of {party.place}"
+    aria-label="Map of {game.party.place}"
+    on.pointerdown={if event.button == 0 { game.begin_stroke(event.id, point_of(event)) }}
+    on.pointermove={game.move_stroke(event.id, point_of(event))}
+    on.pointerup={game.end_stroke(event.id)}
+    on.pointercancel={game.end_stroke(event.id)}
   >
     <Scenery town={@town}/>
+    <Route road={game.route}/>
     for corner, booth in @town.booths {
-      <Stall booth={booth} at={position(@town, corner)}/>
+      <Stall
+        booth={booth}
+        at={position(@town, corner)}
+        is_on_road={game.route.corners.has(corner)}
+      />
     }
     <g transform="translate({position(@town, @town.cake).svg()}) translate(0 28) scale(0.54)">
-      <Cake candles={party.birthday.candles}/>
+      <Cake candles={game.party.birthday.candles}/>
     </g>
+    <Openings road={game.route}/>
+    <WaxCrayon at={game.crayon_at else @crayon_rest} is_held={game.crayon_at is not none}/>
   </svg>
 }

@@ -1,0 +1,76 @@
+// Which party is open, and the road that's being drawn for it.
+import extra/undo
+import ./art/sketch { Point }
+import ./art/tracing
+import ./rules/parties { parties }
+import ./rules/road { Refusal, Road }
+import ./rules/town { Heading }
+
+// A drag that's under way. It keeps the road as it was, so that Undo takes back the whole drag.
+data Stroke { pointer: Int, at: Point, before: Road }
+
+pub live party = parties[0]
+pub var route = Road(parties[0].town)
+pub var refusal: Refusal? = none
+
+var stroke: Stroke? = none
+var history = undo.History<Road>.new(max_steps: 100)
+
+pub live crayon_at = @stroke?.at
+pub live can_undo = @history.can_undo()
+
+pub fn begin_stroke(pointer: Int, at: Point) {
+  // A second finger doesn't take the crayon from the first.
+  if @stroke is some(held) and held.pointer != pointer { return }
+  end_stroke(pointer)
+  @stroke = Stroke { pointer, at, before: @route }
+  @refusal = tracing.press(edit @route, at)
+}
+
+pub fn move_stroke(pointer: Int, to: Point) {
+  held = @stroke else return
+  if held.pointer != pointer { return }
+  end = @route.end()
+  refused = tracing.drag(edit @route, held.at, to)
+  if refused is not none or @route.end() != end { @refusal = refused }
+  @stroke = Stroke { ..held, at: to }
+}
+
+pub fn end_stroke(pointer: Int) {
+  if @stroke?.pointer == pointer { put_crayon_down() }
+}
+
+fn put_crayon_down() {
+  held = @stroke.take() else return
+  if held.before != @route { @history.record(held.before) }
+}
+
+// Whatever else is done to the road ends a drag first.
+pub fn settle() {
+  put_crayon_down()
+  @refusal = none
+}
+
+pub fn step(heading: Heading) {
+  settle()
+  before = @route
+  next = before.end().toward(heading)
+  if next == before.before_end() {
+    @route.cut_back_to(next)
+  } else {
+    @refusal = @route.extend(next)
+  }
+
+  if @refusal is none { @history.record(before) }
+}
+
+pub fn rub_out() {
+  settle()
+  if @route.is_begun() { @history.record(@route) }
+  @route = Road(@party.town)
+}
+
+pub fn take_back() {
+  settle()
+  @history.undo(edit @route)
+}

@@ -1,0 +1,80 @@
+import test_tabs { css, open_tab }
+import ./helpers { caption, draw, drawn_road, point_at_corner }
+
+with test_tabs
+
+test "a quick drag takes in every corner that it passes, and going back rubs them out" {
+  tab = open_tab("/")
+  point_at_corner(tab, 0, 1)
+  tab.pointer_down()
+  point_at_corner(tab, 0, 0)
+  point_at_corner(tab, 4, 0)
+  expect drawn_road(tab) == "0,1 0,0 1,0 2,0 3,0 4,0" and tab.count(css(".on-road")) == 2
+  point_at_corner(tab, 2, 0)
+  tab.pointer_up()
+  point_at_corner(tab, 2, 1)
+  expect drawn_road(tab) == "0,1 0,0 1,0 2,0" and tab.count(css(".on-road")) == 1
+  tab.click("Undo")
+  expect drawn_road(tab) == "0,1" and tab.is_disabled("Undo")
+}
+
+test "a press goes on to the next corner or cuts the road back, but can't jump" {
+  tab = open_tab("/")
+  draw(tab, "NE")
+  for (column, row, road) in [(2, 0, "0,1 0,0 1,0 2,0"), (0, 0, "0,1 0,0"), (3, 2, "0,1 0,0")] {
+    point_at_corner(tab, column, row)
+    tab.pointer_down()
+    tab.pointer_up()
+    expect drawn_road(tab) == road
+  }
+
+  expect caption(tab) == "Follow a street from the end of your road."
+  tab.click("Undo")
+  expect drawn_road(tab) == "0,1 0,0 1,0 2,0"
+}
+
+test "the page says why a road can't cross itself or go back to a booth" {
+  tab = open_tab("/")
+  draw(tab, "NESW")
+  expect drawn_road(tab) == "0,1 0,0 1,0 1,1" and caption(tab) == "The road can't cross itself."
+  expect tab.count(css(".opening")) == 1
+  draw(tab, "SENN")
+  expect caption(tab) == "Keep the K silent until the last booth."
+  draw(tab, "W")
+  expect caption(tab) == "The road can't use a booth twice."
+}
+
+test "rubbing out can be undone, however often it's pressed" {
+  tab = open_tab("/")
+  draw(tab, "SSEEW")
+  tab.click("Rub out")
+  tab.press("r")
+  expect drawn_road(tab) == "0,1" and tab.is_disabled("Rub out")
+  tab.press("ctrl+z")
+  expect drawn_road(tab) == "0,1 0,2 0,3 1,3"
+}
+
+test "a second finger draws nothing, and an interrupted touch keeps what it drew" {
+  tab = open_tab("/")
+  map = css("#map")
+  tab.finger_down(map, 88.0, 301.0)
+  tab.finger_move(map, 88.0, 481.0)
+  tab.finger_down(map, 294.0, 481.0, finger: 2)
+  tab.finger_up(finger: 2)
+  tab.finger_move(map, 88.0, 660.0)
+  tab.cancel_touch()
+  expect drawn_road(tab) == "0,1 0,2 0,3"
+  tab.finger_down(map, 294.0, 660.0)
+  tab.finger_up()
+  expect drawn_road(tab) == "0,1 0,2 0,3 1,3"
+}
+
+test "a key in the middle of a drag ends the drag" {
+  tab = open_tab("/")
+  point_at_corner(tab, 0, 2)
+  tab.pointer_down()
+  tab.press("r")
+  point_at_corner(tab, 0, 3)
+  tab.pointer_up()
+  expect drawn_road(tab) == "0,1"
+}

@@ -1,0 +1,43 @@
+// Steps and questions that the page tests share.
+import test_tabs { BrowserTab, css }
+
+// The first town has five columns and four rows. These are where they are, give or take a wobble.
+const columns = [88.0, 294.0, 500.0, 706.0, 912.0]
+const rows = [122.0, 301.0, 481.0, 660.0]
+
+pub fn point_at_corner(tab: BrowserTab, column: Int, row: Int) {
+  tab.point_at(css("#map"), columns[column], rows[row])
+}
+
+// Names a corner of the first town as "column,row".
+pub fn corner_at(x: Str, y: Str) -> Text {
+  column = columns.find_where(it => it.is_near(x.to_float() else 0.0, 8.0))
+  row = rows.find_where(it => it.is_near(y.to_float() else 0.0, 8.0))
+  "{column else -1},{row else -1}"
+}
+
+// The corners that the road is drawn through. Its path is "M x y", and then "Q x y x y" for each.
+pub fn drawn_road(tab: BrowserTab, selector: Str = ".road") -> Text {
+  path = tab.attribute(css(selector), "d") else panic("the road has no path")
+  path.split('Q')
+    .list()
+    .map(piece => {
+      [.., x, y] = piece.words().list() else panic("the path has another form")
+      corner_at(x, y)
+    })
+    .join(" ")
+}
+
+// Draws with the arrow keys, from compass directions such as "NEES".
+pub fn draw(tab: BrowserTab, directions: Str) {
+  for initial in directions.chars {
+    tab.press(match initial {
+      'N' => "up"
+      'E' => "right"
+      'S' => "down"
+      else => "left"
+    })
+  }
+}
+
+pub fn caption(tab: BrowserTab) -> Text { tab.texts(css("#caption")).join("") }

@@ -1,0 +1,19 @@
+.controls {
+  grid-area: controls;
+  display: flex;
+  flex-wrap: wrap;
+  align-items: center;
+  gap: 0.5rem 1rem;
+  min-height: 4.4rem;
+}
+
+p {
+  flex: 1 1 16rem;
+  margin: 0;
+  font-size: 1.1rem;
+  font-style: italic;
+  line-height: 1.3;
+}
+
+.refused { color: #b3261c; font-weight: bold; }
+.row { --gap: 0.5rem; }

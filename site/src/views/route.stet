@@ -1,0 +1,42 @@
+// The road, and the crayon that draws it.
+import ../art/layout { position }
+import ../art/sketch { Point }
+import ../rules/road { Road }
+import ../rules/town { Heading }
+
+pub view Route(road: Road) {
+  live points = road.corners.map(corner => position(road.town, corner))
+
+  <g class="route" aria-hidden="true">
+    <path
+      class="start"
+      transform="translate({@points[0].svg()})"
+      d={sketch.scribble(48.0, 40.0, 12)}
+    />
+    <path class="road" d={sketch.line_through(@points, 9.0)}/>
+    <path class="second-coat" d={sketch.line_through(@points, 17.0, seed: 1)}/>
+  </g>
+}
+
+// An arrow on each street that the road can take next.
+pub view Openings(road: Road) {
+  live end = position(road.town, road.end())
+
+  for heading in Heading.all if road.refusal(road.end().toward(heading)) is none {
+    at = @end.part_way_to(position(road.town, road.end().toward(heading)), 0.48)
+    <path
+      class="opening"
+      transform="translate({at.svg()}) rotate({Int(heading) * 90})"
+      d="M-9 5 L0 -6 L9 5"
+    />
+  }
+}
+
+pub view WaxCrayon(at: Point, is_held: Bool) {
+  <g class="crayon" class.held={is_held} style.translate="{at.x}px {at.y}px" aria-hidden="true">
+    <g transform="rotate(32)">
+      <path class="wax" d="M0 -2 L19 -9 H80 V9 H19 L0 2 Z"/>
+      <path class="wrapper" d="M27 -9 H72 V9 H27 Z M34 -9 V9 M65 -9 V9"/>
+    </g>
+  </g>
+}

@@ -1,0 +1,4 @@
+#map {
+  cursor: crosshair;
+  touch-action: none;
+}

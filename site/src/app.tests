@@ -9,3 +9,8 @@ test "the first town has its six booths, and a cake with four candles" {
   expect tab.is_visible(role(:img, "Adds L at the end"))
   expect tab.is_visible(role(:img, "Drops the last N"))
 }
+
+test "KNEE waits at the start" {
+  tab = open_tab("/")
+  expect tab.is_visible(role(:img, "KNEE, standing")) and tab.count(css("#map .marcher")) == 4
+}

@@ -27,3 +27,9 @@ pub fn nearest_corner(town: Town, point: Point) -> Corner {
     row: (offset.y / block.y).round().to_int_clamped(0, town.rows - 1),
   }
 }
+
+// Moves a point sideways, just far enough that something this wide stays in the picture.
+pub fn keep_inside(point: Point, span: F64) -> Point {
+  margin = span / 2.0 + 8.0
+  Point { x: point.x.clamp(margin, width - margin), y: point.y }
+}

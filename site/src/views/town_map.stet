@@ -1,8 +1,10 @@
 // The town, seen from above, where the road is drawn.
 import ../art/layout { position }
+import ../art/lineup { Lineup }
 import ../art/sketch { Point }
 import ../game
 import ./cake { Cake }
+import ./marchers { Marchers }
 import ./route { Openings, Route, WaxCrayon }
 import ./scenery { Scenery }
 import ./stall { Stall }
@@ -41,7 +43,20 @@ pub view TownMap() {
     <g transform="translate({position(@town, @town.cake).svg()}) translate(0 28) scale(0.54)">
       <Cake candles={game.party.birthday.candles}/>
     </g>
+    <Procession/>
     <Openings road={game.route}/>
     <WaxCrayon at={game.crayon_at else @crayon_rest} is_held={game.crayon_at is not none}/>
   </svg>
+}
+
+const marcher_scale = 0.85
+
+// The word marches abreast, so that it reads from left to right whichever way the road turns.
+view Procession() {
+  live line = Lineup(game.party.birthday, [])
+  live at = layout.keep_inside(position(@town, @town.start), @line.width() * marcher_scale)
+
+  <g id="procession" transform="translate({@at.svg()}) scale({marcher_scale})">
+    <Marchers line={@line} pose={:standing}/>
+  </g>
 }

@@ -36,6 +36,9 @@ button:not([role="tab"]) {
   font-weight: bold;
 }
 
+button:not([role="tab"], .primary) { background: var(--white); }
+button:not([role="tab"], .primary, :disabled):hover { background: #fff3c4; }
+
 .ink { color: var(--ink); }
 .red { color: var(--red); }
 .orange { color: var(--orange); }

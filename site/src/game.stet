@@ -5,6 +5,7 @@ import ./art/tracing
 import ./rules/parties { parties }
 import ./rules/road { Refusal, Road }
 import ./rules/town { Heading }
+import ./show
 
 // A drag that's under way. It keeps the road as it was, so that Undo takes back the whole drag.
 data Stroke { pointer: Int, at: Point, before: Road }
@@ -22,7 +23,7 @@ pub live can_undo = @history.can_undo()
 pub fn begin_stroke(pointer: Int, at: Point) {
   // A second finger doesn't take the crayon from the first.
   if @stroke is some(held) and held.pointer != pointer { return }
-  end_stroke(pointer)
+  settle()
   @stroke = Stroke { pointer, at, before: @route }
   @refusal = tracing.press(edit @route, at)
 }
@@ -45,8 +46,9 @@ fn put_crayon_down() {
   if held.before != @route { @history.record(held.before) }
 }
 
-// Whatever else is done to the road ends a drag first.
+// Whatever is done to the road first ends any show or drag that's under way.
 pub fn settle() {
+  show.close()
   put_crayon_down()
   @refusal = none
 }

@@ -41,3 +41,13 @@ pub fn draw(tab: BrowserTab, directions: Str) {
 }
 
 pub fn caption(tab: BrowserTab) -> Text { tab.texts(css("#caption")).join("") }
+
+// Routes in the first town.
+pub const to_kit = "NEEEESSWWSEE"
+pub const to_keel = "SEESEE"
+
+pub fn march_to_end(tab: BrowserTab, directions: Str) {
+  draw(tab, directions)
+  tab.click("March!")
+  tab.click("Skip ahead")
+}

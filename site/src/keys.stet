@@ -2,8 +2,9 @@
 import widgets/shortcuts { Command }
 import ./game
 import ./rules/town { Heading }
+import ./show
 
-pub type Action = step(Heading) | take_back | rub_out
+pub type Action = step(Heading) | take_back | rub_out | march
 
 pub const commands: List<Command<Action>> = [
   Command { id: Action.step(:north), label: "Draw up", keys: "up" },
@@ -12,14 +13,18 @@ pub const commands: List<Command<Action>> = [
   Command { id: Action.step(:east), label: "Draw right", keys: "right" },
   Command { id: Action.take_back, label: "Undo", keys: "mod+z" },
   Command { id: Action.rub_out, label: "Rub out the road", keys: "r" },
+  Command { id: Action.march, label: "March", keys: "m" },
 ]
 
 var listener = shortcuts.Listener()
 
 pub fn press(event: KeyEvent) {
-  match (@listener.press(event, commands) else return) {
+  chosen = @listener.press(event, commands) else return
+  if show.is_playing { return }
+  match chosen {
     :step(heading) => game.step(heading)
     :take_back => game.take_back()
     :rub_out => game.rub_out()
+    :march => show.start()
   }
 }

@@ -1,6 +1,6 @@
 // The sentences that the page says.
 import ./rules/booth { Booth }
-import ./rules/parade { Birthday }
+import ./rules/parade { Birthday, Parade, Stop, word_before }
 import ./rules/road { Refusal, Road }
 
 pub fn describe_booth(booth: Booth) -> Text {
@@ -27,4 +27,32 @@ pub fn describe_road(birthday: Birthday, road: Road) -> Text {
   }
 
   "Draw a road from {birthday.first_word}, through some booths, to the cake."
+}
+
+// What has just happened, to a parade that has been through these stops.
+pub fn describe_march(birthday: Birthday, stops: [Stop]) -> Text {
+  host = birthday.host.letter
+  stop = stops.last() else return "{birthday.first_word} sets off, holding hands."
+  match stop.effect {
+    :breath => "{stop.word}. Not a peep, so the {host} takes a breath."
+    :repeat if stop.word == word_before(birthday, stops, stops.size - 1) =>
+      "Still {stop.word}. That booth had nothing to work on."
+    :repeat => "{stop.word} again. Only a new word earns a breath."
+    :heard => "{stop.word}! The {host} is about to be heard…"
+    :nonsense => "{stop.word}?"
+  }
+}
+
+pub fn describe_ending(birthday: Birthday, outcome: Parade) -> Text {
+  host = birthday.host.letter
+  word = word_before(birthday, outcome.stops, outcome.stops.size)
+  breaths = outcome.breath.with_noun("breath", "breaths")
+  match outcome.ending {
+    :blast => "{word}! With {breaths}, the {host} blows out all {birthday.candles} candles."
+    :short_of_breath => "The {host} spoke too early, with {breaths} for {birthday.candles} candles. One candle wobbles."
+    :blurted => "The {host} must speak at the last booth on a road to the cake. One candle wobbles."
+    :sat_down => "Nobody here has heard of {word}. The marchers sit down in the road."
+    :never_heard => "The {host} is still silent in {word}. The last booth has to let it speak."
+    :road_ran_out => "{word} has run out of road. Draw on to the cake."
+  }
 }

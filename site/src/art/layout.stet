@@ -1,4 +1,5 @@
 // Where a town's corners are in the picture.
+import ../rules/road { Road }
 import ../rules/town { Corner, Town }
 import ./sketch { Point }
 
@@ -28,8 +29,15 @@ pub fn nearest_corner(town: Town, point: Point) -> Corner {
   }
 }
 
-// Moves a point sideways, just far enough that something this wide stays in the picture.
-pub fn keep_inside(point: Point, span: F64) -> Point {
-  margin = span / 2.0 + 8.0
-  Point { x: point.x.clamp(margin, width - margin), y: point.y }
+// Moves a point just far enough that something of this size can stand on it and be in the picture.
+pub fn keep_inside(point: Point, size: Point) -> Point {
+  margin = size.x / 2.0 + 8.0
+  Point { x: point.x.clamp(margin, width - margin), y: max(point.y, size.y) }
+}
+
+// The point that's this many streets along the road.
+pub fn along(road: Road, distance: F64) -> Point {
+  (behind, ahead) = (distance.floor().to_int_clamped(), distance.ceil().to_int_clamped())
+  position(road.town, road.corners[behind])
+    .part_way_to(position(road.town, road.corners[ahead]), distance - distance.floor())
 }

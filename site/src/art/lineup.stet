@@ -36,6 +36,8 @@ pub fn Lineup.word(self) -> Text { @marchers.map(marcher => "{marcher.letter}").
 
 pub fn Lineup.width(self) -> F64 { @marchers.sum(marcher => marcher.reach) * 2.0 }
 
+pub fn Lineup.height(self) -> F64 { swelling(@breath) * 52.0 }
+
 pub fn Lineup.breathed_out(self) -> Lineup {
   var line = Lineup { marchers: @marchers }
   line.space_out()

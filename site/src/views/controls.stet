@@ -1,23 +1,48 @@
 // The caption and the buttons under the picture.
 import icons { Icon }
 import ../game
+import ../show
 import ../story
 
-live caption: Text = match game.refusal {
-  some(refusal) => story.describe_refusal(refusal)
-  none => story.describe_road(game.party.birthday, game.route)
+live caption: Text = match (show.act, game.refusal) {
+  (:drawing, some(refusal)) => story.describe_refusal(refusal)
+  (:drawing, none) => story.describe_road(game.party.birthday, game.route)
+  (:walking | :at_booth, _) => story.describe_march(game.party.birthday, show.passed)
+  (:over, _) => story.describe_ending(game.party.birthday, show.outcome)
 }
 
 pub view Controls() {
-  <div class="controls">
+  <div class="controls" tabindex="-1">
     <p id="caption" role="status" class.refused={game.refusal is not none}>{@caption}</p>
     <div class="row">
-      <button disabled={not game.can_undo} on.click={game.take_back()}>
-        <Icon name={icons.undo_2}/>"Undo"
-      </button>
-      <button disabled={not game.route.is_begun()} on.click={game.rub_out()}>
-        <Icon name={icons.eraser}/>"Rub out"
-      </button>
+      match show.act {
+        :drawing => <DrawingButtons/>
+        :over => <ClosingButtons/>
+        else => <PlayingButtons/>
+      }
     </div>
   </div>
+}
+
+view DrawingButtons() {
+  <button disabled={not game.can_undo} on.click={game.take_back()}>
+    <Icon name={icons.undo_2}/>"Undo"
+  </button>
+  <button disabled={not game.route.is_begun()} on.click={game.rub_out()}>
+    <Icon name={icons.eraser}/>"Rub out"
+  </button>
+  <button class="primary" disabled={not game.route.is_begun()} on.click={show.start()}>
+    <Icon name={icons.drum}/>"March!"
+  </button>
+}
+
+view PlayingButtons() {
+  <button on.click={show.close()}><Icon name={icons.square}/>"Stop"</button>
+  <button on.click={show.skip_to_end()}><Icon name={icons.fast_forward}/>"Skip ahead"</button>
+}
+
+view ClosingButtons() {
+  <button class="primary" autofocus on.click={show.close()}>
+    <Icon name={icons.pencil}/>"Change the road"
+  </button>
 }

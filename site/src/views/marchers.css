@@ -1,6 +1,6 @@
 path { fill: none; }
 
-.halo { fill: var(--paper); opacity: 0.88; }
+.halo { stroke: var(--paper); stroke-width: 76; opacity: 0.9; }
 .letter { stroke: currentColor; stroke-width: 8; }
 .outline { stroke: var(--ink); stroke-width: 13; }
 .wash { stroke: #ff9d8a; stroke-width: 17; }

@@ -13,6 +13,7 @@ const waist = 36.0
 
 pub view Marchers(line: Lineup, pose: Pose) {
   <g class="marchers {pose.name}" role="img" aria-label="{line.word()}, {pose.name}">
+    <path class="halo" d="M{30.0 - line.width() / 2.0} {-waist} h{line.width() - 60.0}"/>
     // The birthday letter goes at the back, so that it never swells over the others.
     for marcher in line.marchers.sorted_by(it => not it.is_host) {
       <g class="marcher" style.translate="{marcher.x}px" style.--beat={marcher.id % 2}>
@@ -34,7 +35,6 @@ pub view Marchers(line: Lineup, pose: Pose) {
 pub view Companion(marcher: Marcher, pose: Pose) {
   <g class="body {colors[marcher.id % colors.size].name}">
     <g transform="translate(0 {-waist})">
-      <ellipse class="halo" rx="27" ry="36"/>
       <Limbs reach={marcher.reach} lift={0.0} pose={pose}/>
       <path class="letter" transform="translate(-15 -22)" d={strokes(marcher.letter)}/>
       <Eyes pose={pose}/>
@@ -50,18 +50,17 @@ view Host(marcher: Marcher, breath: Int, pose: Pose) {
   <g class="body red">
     <g class="floating" style.translate="0 {-waist - @lift}px">
       <g class="swelling" style.scale={swelling(breath)}>
-        <ellipse class="halo" rx="25" ry="31"/>
         if breath > 0 { <Coloring shape={@shape}/> }
       </g>
       <Limbs reach={marcher.reach} lift={@lift} pose={pose}/>
       <path class="outline" transform="translate(-15 -22)" d={@shape}/>
       <path class="letter" transform="translate(-15 -22)" d={@shape}/>
-      <path class="hat" d="M-11 -32 L-3 -58 L10 -33 Z M-7 -44 L6 -40"/>
+      <path class="hat" d="M-11 -35 L-3 -61 L10 -36 Z M-7 -47 L6 -43"/>
       if breath > 0 {
         <path
           class="cheeks"
-          stroke-width={7.0 + swelling(breath) * 3.0}
-          d="M-11 -15 h-1 M11 -15 h1"
+          stroke-width={5.0 + swelling(breath) * 2.5}
+          d="M-15 -24 h-1 M15 -24 h1"
         />
       }
       <Eyes pose={pose}/>
@@ -101,9 +100,9 @@ view Limbs(reach: F64, lift: F64, pose: Pose) {
 }
 
 view Eyes(pose: Pose) {
-  <g class="eyes">
-    <circle cx="-6" cy="-26" r="6"/>
-    <circle cx="6" cy="-26" r="6"/>
-    <path d={if pose == :sitting { "M-10 -26 h7 M3 -26 h7" } else { "M-4 -26 v1 M8 -26 v1" }}/>
+  <g class="eyes" transform="translate(0 -30)">
+    <circle cx="-6" r="6"/>
+    <circle cx="6" r="6"/>
+    <path d={if pose == :sitting { "M-10 0 h7 M3 0 h7" } else { "M-4 0 v1 M8 0 v1" }}/>
   </g>
 }

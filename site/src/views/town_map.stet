@@ -3,8 +3,9 @@ import ../art/layout { position }
 import ../art/lineup { Lineup }
 import ../art/sketch { Point }
 import ../game
+import ../show
 import ./cake { Cake }
-import ./marchers { Marchers }
+import ./marchers { Marchers, Pose }
 import ./route { Openings, Route, WaxCrayon }
 import ./scenery { Scenery }
 import ./stall { Stall }
@@ -26,7 +27,9 @@ pub view TownMap() {
     viewBox="0 0 {layout.width} {layout.height}"
     role="group"
     aria-label="Map of {game.party.place}"
-    on.pointerdown={if event.button == 0 { game.begin_stroke(event.id, point_of(event)) }}
+    on.pointerdown={
+      if event.button == 0 and not show.is_playing { game.begin_stroke(event.id, point_of(event)) }
+    }
     on.pointermove={game.move_stroke(event.id, point_of(event))}
     on.pointerup={game.end_stroke(event.id)}
     on.pointercancel={game.end_stroke(event.id)}
@@ -43,20 +46,28 @@ pub view TownMap() {
     <g transform="translate({position(@town, @town.cake).svg()}) translate(0 28) scale(0.54)">
       <Cake candles={game.party.birthday.candles}/>
     </g>
+    <rect class="veil" class.drawn={show.act != :drawing} width="100%" height="100%"/>
     <Procession/>
-    <Openings road={game.route}/>
-    <WaxCrayon at={game.crayon_at else @crayon_rest} is_held={game.crayon_at is not none}/>
+    if show.act == :drawing {
+      <Openings road={game.route}/>
+      <WaxCrayon at={game.crayon_at else @crayon_rest} is_held={game.crayon_at is not none}/>
+    }
   </svg>
 }
 
-const marcher_scale = 0.85
-
 // The word marches abreast, so that it reads from left to right whichever way the road turns.
 view Procession() {
-  live line = Lineup(game.party.birthday, [])
-  live at = layout.keep_inside(position(@town, @town.start), @line.width() * marcher_scale)
+  live line = Lineup(game.party.birthday, show.passed)
+  live scale = if show.act == :drawing { 0.85 } else { 1.2 }
+  live size = Point { x: @line.width(), y: @line.height() } * @scale
+  live at = layout.keep_inside(layout.along(game.route, show.distance), @size)
+  live pose: Pose = match (show.act, show.passed.last()?.effect) {
+    (:walking, _) => :walking
+    (_, some(:nonsense)) => :sitting
+    else => :standing
+  }
 
-  <g id="procession" transform="translate({@at.svg()}) scale({marcher_scale})">
-    <Marchers line={@line} pose={:standing}/>
+  <g id="procession" transform="translate({@at.svg()}) translate(0 12) scale({@scale})">
+    <Marchers line={@line} pose={@pose}/>
   </g>
 }

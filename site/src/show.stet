@@ -1,0 +1,82 @@
+// Plays a parade out in time. The rules have already decided all that happens in it.
+import ./game
+import ./rules/parade { breath_after }
+
+const seconds_a_street = 0.36
+const pause_at_booth = 1s
+
+pub type Act = drawing | walking | at_booth | over
+
+pub var act = Act.drawing
+pub var distance = 0.0  // This counts streets from the start.
+var stops_passed = 0
+
+// The road can't change during a show, since game.settle ends the show first.
+pub live outcome = parade.march(game.party.birthday, game.route)
+pub live passed: List<parade.Stop> = @outcome.stops[..@stops_passed]
+pub live breath = breath_after(@passed)
+pub live is_playing = @act is not :drawing | :over
+
+// How far the marchers get. They only go on past a booth if it was silent there, or was the last.
+live last_distance: Int = match @outcome.stops.last() {
+  some(stop) if stop.effect == :nonsense or (stop.effect == :heard and not @ends_at_cake) =>
+    stop.distance
+  else => game.route.corners.size - 1
+}
+
+pub live ends_at_cake = game.route.reaches_cake()
+  and @outcome.ending != :sat_down
+  and @outcome.stops.size == game.route.visits().size
+
+pub fn start() {
+  if @is_playing or not game.route.is_begun() { return }
+  game.settle()
+  play()
+}
+
+pub fn skip_to_end() {
+  if not @is_playing { return }
+  play.stop()
+  finish()
+}
+
+pub fn close() {
+  play.stop()
+  @act = :drawing
+  @distance = 0.0
+  @stops_passed = 0
+}
+
+action play() {
+  restart if running
+
+  for stop in copy @outcome.stops {
+    await walk_to(stop.distance)
+    @stops_passed += 1
+    @act = :at_booth
+    await sleep(pause_at_booth)
+  }
+
+  await walk_to(@last_distance)
+  finish()
+}
+
+fn walk_to(goal: Int) {
+  if @distance == F64(goal) { return }
+  @act = :walking
+  var last_frame = await Window.next_frame()
+  while @distance < F64(goal) {
+    now = await Window.next_frame()
+
+    // A hidden tab gets no frames, so a long gap counts as a short one.
+    seconds = min(now - last_frame, 250.0) / 1000.0
+    @distance = min(@distance + seconds / seconds_a_street, F64(goal))
+    last_frame = now
+  }
+}
+
+fn finish() {
+  @distance = F64(@last_distance)
+  @stops_passed = @outcome.stops.size
+  @act = :over
+}

@@ -64,6 +64,16 @@ pub fn Road.visits(self) -> List<Visit> {
   visits
 }
 
+// What each booth on the road would spell, whether or not that's a word.
+pub fn Road.spellings(self, first_word: Str) -> List<Text> {
+  var words = List<Text>()
+  for visit in @visits() {
+    words.push(visit.booth.respell(words.last() else first_word))
+  }
+
+  words
+}
+
 // Follows compass directions such as "NEES", and returns none if the road can't go that way.
 pub fn Road.following(town: Town, directions: Str) -> Road? {
   var road = Road(town)

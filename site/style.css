@@ -65,10 +65,37 @@ main > header {
 h1 { margin: 0; font-size: 1.45rem; white-space: nowrap; word-spacing: 0.15em; }
 h1 .red { font-size: 1.8em; --lettering-weight: 11; }
 
+[role="tablist"] {
+  flex: 0 1 23rem;
+  gap: 0;
+  margin-left: auto;
+  padding: 0;
+  overflow: visible;
+  border: 0;
+  box-shadow: none;
+}
+
+[role="tab"] {
+  flex: 1;
+  min-width: 0;
+  height: auto;
+  margin: 0;
+  padding: 0;
+  border: 0;
+  background: none;
+  box-shadow: none;
+  transform-origin: top;
+  transition: rotate 0.2s;
+}
+
+[role="tab"]:hover { rotate: 5deg; }
+
 .party {
   display: grid;
   grid-template: "stage invitation" auto "stage trail" 1fr "controls trail" auto / minmax(0, 1fr) 19.75rem;
   gap: 0.75rem 1.25rem;
+  margin: 0;
+  padding: 0;
 }
 
 .stage {
@@ -79,6 +106,7 @@ h1 .red { font-size: 1.8em; --lettering-weight: 11; }
   border-radius: 4px;
   background: var(--paper);
   box-shadow: var(--lifted);
+  outline: none;
   user-select: none;
   -webkit-user-select: none;
 }
@@ -95,4 +123,8 @@ h1 .red { font-size: 1.8em; --lettering-weight: 11; }
   opacity: 0.7;
   pointer-events: none;
   will-change: transform;
+}
+
+@media (prefers-reduced-motion: reduce) {
+  main * { animation: none !important; transition: none !important; }
 }

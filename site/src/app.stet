@@ -1,20 +1,27 @@
 // The K Would Like a Word: draw a parade route that lets a silent letter save up its breath.
+import widgets/tabs
+import ./game
 import ./keys
+import ./show
 import ./views/controls { Controls }
+import ./views/finale { Finale }
 import ./views/invitation { Invitation }
 import ./views/lettering { Written }
 import ./views/notebook { Notebook }
+import ./views/party_tabs { PartyTabs }
 import ./views/town_map { TownMap }
 
 view Page() {
   <main on.keydown={keys.press(event)}>
-    <header><Title/></header>
-    <div class="party">
+    <header><Title/><PartyTabs/></header>
+    <tabs.Panel id="parties" class="party">
       <Invitation/>
-      <div class="stage"><TownMap/></div>
+      <div id="stage" class="stage" tabindex="-1">
+        if show.is_close_up { <Finale/> } else { <TownMap key={game.party_number}/> }
+      </div>
       <Controls/>
       <Notebook/>
-    </div>
+    </tabs.Panel>
   </main>
 }
 

@@ -2,6 +2,7 @@
 import extra/undo
 import ./art/sketch { Point }
 import ./art/tracing
+import ./progress
 import ./rules/parties { parties }
 import ./rules/road { Refusal, Road }
 import ./rules/town { Heading }
@@ -10,15 +11,27 @@ import ./show
 // A drag that's under way. It keeps the road as it was, so that Undo takes back the whole drag.
 data Stroke { pointer: Int, at: Point, before: Road }
 
-pub live party = parties[0]
-pub var route = Road(parties[0].town)
+pub var party_number: Int = progress.first_waiting else 0
+pub live party = parties[@party_number]
+pub var route = Road(@party.town)
 pub var refusal: Refusal? = none
 
+var roads_elsewhere = Map<Int, Road>()
 var stroke: Stroke? = none
 var history = undo.History<Road>.new(max_steps: 100)
 
 pub live crayon_at = @stroke?.at
 pub live can_undo = @history.can_undo()
+
+// Each town keeps its road while another is open.
+pub fn open_party(number: Int) {
+  if number == @party_number { return }
+  settle()
+  @history.clear()
+  @roads_elsewhere[@party_number] = @route
+  @party_number = number
+  @route = @roads_elsewhere.swap_remove(number) else Road(@party.town)
+}
 
 pub fn begin_stroke(pointer: Int, at: Point) {
   // A second finger doesn't take the crayon from the first.

@@ -1,11 +1,12 @@
 // Plays a parade out in time. The rules have already decided all that happens in it.
 import ./game
+import ./progress
 import ./rules/parade { breath_after }
 
 const seconds_a_street = 0.36
 const pause_at_booth = 1s
 
-pub type Act = drawing | walking | at_booth | over
+pub type Act = drawing | walking | at_booth | hush | ahem | speaking | over
 
 pub var act = Act.drawing
 pub var distance = 0.0  // This counts streets from the start.
@@ -16,6 +17,8 @@ pub live outcome = parade.march(game.party.birthday, game.route)
 pub live passed: List<parade.Stop> = @outcome.stops[..@stops_passed]
 pub live breath = breath_after(@passed)
 pub live is_playing = @act is not :drawing | :over
+live is_heard = @outcome.stops.last()?.effect == :heard
+pub live is_close_up = @is_heard and @act is :hush | :ahem | :speaking | :over
 
 // How far the marchers get. They only go on past a booth if it was silent there, or was the last.
 live last_distance: Int = match @outcome.stops.last() {
@@ -58,6 +61,7 @@ action play() {
   }
 
   await walk_to(@last_distance)
+  if @is_heard { await speak() }
   finish()
 }
 
@@ -75,7 +79,23 @@ fn walk_to(goal: Int) {
   }
 }
 
+fn speak() {
+  @act = :hush
+  await sleep(1200ms)
+  @act = :ahem
+  await sleep(1300ms)
+  @act = :speaking
+  announce_ending()
+  await sleep(1800ms)
+}
+
+// A blast counts from the moment that it goes off, even if the show is stopped just afterward.
+fn announce_ending() {
+  if @outcome.ending == :blast { progress.record(game.party.place, @outcome.breath) }
+}
+
 fn finish() {
+  if @act != :speaking { announce_ending() }
   @distance = F64(@last_distance)
   @stops_passed = @outcome.stops.size
   @act = :over

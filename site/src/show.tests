@@ -25,7 +25,7 @@ test "the word changes at each booth in turn" {
   }
 
   wait(12s)
-  expect caption(tab) == "KIT! With 4 breaths, the K blows out all 4 candles."
+  expect caption(tab) == "KIT! With 4 breaths, the K blows out all 4 candles. A star!"
 }
 
 test "the marchers sit down at the booth that made nonsense" {

@@ -35,6 +35,7 @@ pub table strokes(letter: Char) -> Str {
   '→'  => "M3 23 L26 22 M17 13 L27 22 L18 32"
   '…'  => "M3 40 v1 M16 40 v1 M29 40 v1"
   '\'' => "M17 -2 L13 12"
+  '&'  => "M29 44 L9 14 C0 -5 31 -4 19 14 L5 27 C-6 46 21 54 29 25"
   '!'  => "M15 0 L14 29 M14 43 v1"
   '?'  => "M4 9 C6 -6 34 -2 24 15 Q15 22 15 29 M15 43 v1"
   else => ""

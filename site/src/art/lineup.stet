@@ -1,5 +1,6 @@
 // Who is marching, and where each letter stands in the line.
 import ../rules/parade { Birthday, Stop, breath_after }
+import ./sketch { Point }
 
 // A letter keeps its id from booth to booth, so that it can shuffle along when another one joins.
 pub data Marcher { key id: Int, letter: Char, is_host: Bool, x: F64 = 0.0, reach: F64 = 0.0 }
@@ -36,7 +37,15 @@ pub fn Lineup.word(self) -> Text { @marchers.map(marcher => "{marcher.letter}").
 
 pub fn Lineup.width(self) -> F64 { @marchers.sum(marcher => marcher.reach) * 2.0 }
 
-pub fn Lineup.height(self) -> F64 { swelling(@breath) * 52.0 }
+// This reaches the top of the birthday letter's coloring or of its hat.
+pub fn Lineup.height(self) -> F64 {
+  max(swelling(@breath) * 52.0, swelling(@breath) * 22.0 + 76.0)
+}
+
+pub fn Lineup.mouth(self) -> Point {
+  host = @marchers.first_where(it => it.is_host) else panic("no booth takes the birthday letter")
+  Point { x: host.x, y: -50.0 }
+}
 
 pub fn Lineup.breathed_out(self) -> Lineup {
   var line = Lineup { marchers: @marchers }

@@ -52,3 +52,24 @@ pub fn scribble(width: F64, height: F64, strokes: Int, seed: Int = 0) -> Text {
 
   line_through(points, height * 0.05, seed: seed)
 }
+
+// A zigzag to the right of the origin, which opens out to this height on each side.
+pub fn zigzag(length: F64, height: F64, seed: Int) -> Text {
+  points = List.filled_by(34, i => {
+    side = if i % 2 == 0 { 1.0 } else { -1.0 }
+    (Point { x: length, y: height * side } + jitter(seed + i, height * 0.7)) * (F64(i) / 33.0)
+  })
+
+  line_through(points, 16.0, seed: seed)
+}
+
+// The spiky shape round a loud noise.
+pub fn burst(half_width: F64, half_height: F64) -> Text {
+  points = List.filled_by(37, i => {
+    spike = (if i % 2 == 0 { 1.0 } else { 0.76 }) + wobble(i % 36) * 0.07
+    tip = on_circle(F64(i) / 36.0, spike)
+    Point { x: tip.x * half_width, y: tip.y * half_height }
+  })
+
+  line_through(points, 3.0)
+}

@@ -1,6 +1,8 @@
 // The caption and the buttons under the picture.
 import icons { Icon }
 import ../game
+import ../progress
+import ../rules/parties { parties }
 import ../show
 import ../story
 
@@ -8,7 +10,18 @@ live caption: Text = match (show.act, game.refusal) {
   (:drawing, some(refusal)) => story.describe_refusal(refusal)
   (:drawing, none) => story.describe_road(game.party.birthday, game.route)
   (:walking | :at_booth, _) => story.describe_march(game.party.birthday, show.passed)
-  (:over, _) => story.describe_ending(game.party.birthday, show.outcome)
+  (:hush, _) => "A hush falls."
+  (:ahem, _) => "The {game.party.birthday.host.letter} would like a word."
+  (:speaking | :over, _) => story.describe_ending(game.party.birthday, show.outcome) + postscript()
+}
+
+live is_won = show.outcome.ending == :blast
+
+fn postscript() -> Text {
+  most = game.party.most_breath
+  if not @is_won { return "" }
+  if show.outcome.breath < most { return " Find {most} for a star." }
+  if progress.first_waiting is none { " A star! Everyone has been heard." } else { " A star!" }
 }
 
 pub view Controls() {
@@ -42,7 +55,21 @@ view PlayingButtons() {
 }
 
 view ClosingButtons() {
-  <button class="primary" autofocus on.click={show.close()}>
+  // After the last party comes any that was skipped.
+  live next: Int? = if game.party_number + 1 < parties.size {
+    game.party_number + 1
+  } else {
+    progress.first_waiting
+  }
+
+  live moves_on = @is_won and @next is not none
+
+  <button class.primary={not @moves_on} autofocus={not @moves_on} on.click={show.close()}>
     <Icon name={icons.pencil}/>"Change the road"
   </button>
+  if @moves_on and @next is some(next) {
+    <button class="primary" autofocus on.click={game.open_party(next)}>
+      <Icon name={icons.party_popper}/>"Next party"
+    </button>
+  }
 }

@@ -1,6 +1,5 @@
 path { fill: none; }
 
-.halo { stroke: var(--paper); stroke-width: 76; opacity: 0.9; }
 .letter { stroke: currentColor; stroke-width: 8; }
 .outline { stroke: var(--ink); stroke-width: 13; }
 .wash { stroke: #ff9d8a; stroke-width: 17; }

@@ -13,7 +13,6 @@ const waist = 36.0
 
 pub view Marchers(line: Lineup, pose: Pose) {
   <g class="marchers {pose.name}" role="img" aria-label="{line.word()}, {pose.name}">
-    <path class="halo" d="M{30.0 - line.width() / 2.0} {-waist} h{line.width() - 60.0}"/>
     // The birthday letter goes at the back, so that it never swells over the others.
     for marcher in line.marchers.sorted_by(it => not it.is_host) {
       <g class="marcher" style.translate="{marcher.x}px" style.--beat={marcher.id % 2}>
@@ -64,7 +63,7 @@ view Host(marcher: Marcher, breath: Int, pose: Pose) {
         />
       }
       <Eyes pose={pose}/>
-      if pose == :shouting { <ellipse class="mouth" cx="3" cy="-7" rx="10" ry="11"/> }
+      if pose == :shouting { <path class="mouth" d="M-7 -22 H8 C8 -6 -7 -6 -7 -22 Z"/> }
     </g>
   </g>
 }

@@ -1,0 +1,73 @@
+import test_tabs { css, open_blank_tab, open_tab, role, wait }
+import ./helpers { caption, draw, drawn_road, march_to_end, to_keel, to_kit }
+
+with test_tabs
+
+const five_breaths_to_limbo = "EESSSENNNEESWSSEN"
+const seven_breaths_to_limbo = "SSSENNNESSSENNNEESWSSEN"
+
+test "every party can be won on the page, one after another" {
+  set_time_limit(120s)
+  tab = open_tab("/")
+  for i, word in ["KIT", "LIMBO", "HUGE", "WEST", "QUILT", "BUSTED", "CAFE", "KEEL"] {
+    if i > 0 { tab.click("Next party") }
+    candles = [4, 5, 6, 6, 7, 7, 8, 9][i]
+    expect tab.count(css(".flame")) == candles and tab.is_visible("0 of {candles} breaths")
+    march_to_end(tab, parties[i].solution)
+    expect caption(tab).starts_with("{word}! With {candles} breaths,")
+  }
+
+  expect not tab.is_visible("Next party") and tab.count(css(".waiting")) == 0
+}
+
+test "a win outlasts a reload, and a loss or a stopped parade isn't one" {
+  tab = open_tab("/")
+  march_to_end(tab, to_keel)
+  tab.press("r")
+  draw(tab, to_kit)
+  tab.click("March!")
+  tab.click("Stop")
+  expect tab.count(css(".waiting")) == 8
+
+  march_to_end(tab, "")
+  tab.reload()
+  expect tab.is_visible(role(:tab, "Little Knocking, won with a star"))
+  expect tab.texts(css("h2")) == ["Crumb Common"]
+}
+
+test "only the biggest blast earns a star, and a smaller one in another tab doesn't take it away" {
+  set_time_limit(120s)
+  (tab, other) = (open_tab("/"), open_tab("/"))
+  for it in [tab, other] { it.click(role(:tab, "Crumb Common")) }
+  march_to_end(other, five_breaths_to_limbo)
+  expect caption(other).ends_with("Find 7 for a star.") and other.count(css(".flattened")) == 0
+  expect tab.is_visible(role(:tab, "Crumb Common, won"))
+
+  other.press("m")
+  march_to_end(tab, seven_breaths_to_limbo)
+  other.click("Skip ahead")
+  expect tab.is_visible("7 of 5 breaths") and tab.count(css(".flattened")) == 1
+  expect other.is_visible(role(:tab, "Crumb Common, won with a star"))
+}
+
+test "leaving a town calls off its parade, and keeps its road" {
+  tab = open_tab("/")
+  draw(tab, "NEE")
+  tab.click("March!")
+  wait(1s)
+  tab.click(role(:tab, "Gnome Green"))
+  wait(5s)
+  expect tab.name_of(css(".marchers")) == "SIGN, standing" and tab.is_disabled("Undo")
+
+  // On the tabs these keys choose a party, and mustn't draw as well.
+  tab.focus(role(:tab, "Gnome Green"))
+  draw(tab, "WW")
+  expect drawn_road(tab) == "0,1 0,0 1,0 2,0"
+}
+
+test "saved text that can't be read counts as a new game" {
+  tab = open_blank_tab()
+  tab.store(:local, "blasts", "[[")
+  tab.visit("/")
+  expect tab.count(css(".waiting")) == 8
+}

@@ -1,0 +1,16 @@
+svg {
+  display: block;
+  width: 100%;
+  height: auto;
+  overflow: visible;
+  stroke: var(--ink);
+  stroke-width: 1.5;
+  --lettering-weight: 8;
+}
+
+.string { fill: none; }
+.pennant { fill: color-mix(in srgb, currentColor 60%, white); }
+.waiting .pennant { fill: var(--white); }
+.star { fill: var(--yellow); }
+
+:global([aria-selected="true"]) .pennant { stroke: var(--red); stroke-width: 5; }

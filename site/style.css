@@ -29,6 +29,7 @@ html, body { background: var(--desk); color: var(--ink); }
 svg { stroke-linecap: round; stroke-linejoin: round; }
 
 button:not([role="tab"]) {
+  min-width: 2.6rem;
   min-height: 2.6rem;
   border: 2px solid var(--ink);
   border-radius: var(--hand-drawn);
@@ -64,6 +65,8 @@ main > header {
 
 h1 { margin: 0; font-size: 1.45rem; white-space: nowrap; word-spacing: 0.15em; }
 h1 .red { font-size: 1.8em; --lettering-weight: 11; }
+
+.tools { display: flex; gap: 0.4rem; }
 
 [role="tablist"] {
   flex: 0 1 23rem;

@@ -1,10 +1,12 @@
 // The K Would Like a Word: draw a parade route that lets a silent letter save up its breath.
 import widgets/tabs
+import widgets/tooltips
 import ./game
 import ./keys
 import ./show
 import ./views/controls { Controls }
 import ./views/finale { Finale }
+import ./views/help { Help }
 import ./views/invitation { Invitation }
 import ./views/lettering { Written }
 import ./views/notebook { Notebook }
@@ -13,7 +15,11 @@ import ./views/town_map { TownMap }
 
 view Page() {
   <main on.keydown={keys.press(event)}>
-    <header><Title/><PartyTabs/></header>
+    <header>
+      <Title/>
+      <PartyTabs/>
+      <div class="tools"><Help/></div>
+    </header>
     <tabs.Panel id="parties" class="party">
       <Invitation/>
       <div id="stage" class="stage" tabindex="-1">
@@ -22,6 +28,7 @@ view Page() {
       <Controls/>
       <Notebook/>
     </tabs.Panel>
+    <tooltips.Tooltips delay={600ms}/>
   </main>
 }
 

@@ -1,4 +1,5 @@
 import test_tabs { css, open_tab, role }
+import ./helpers { caption, draw, drawn_road }
 
 with test_tabs
 
@@ -13,4 +14,30 @@ test "the first town has its six booths, and a cake with four candles" {
 test "KNEE waits at the start" {
   tab = open_tab("/")
   expect tab.is_visible(role(:img, "KNEE, standing")) and tab.count(css("#map .marcher")) == 4
+}
+
+test "each hint dots the way to one more booth, and hints stay in their own town" {
+  tab = open_tab("/")
+  tab.click("Hint")
+  expect drawn_road(tab, selector: ".hint") == "0,1 0,0 1,0" and drawn_road(tab) == "0,1"
+  expect caption(tab) == "Psst. The blue dots lead to KNEW."
+  draw(tab, "NE")
+  expect caption(tab) == "Keep the K silent until the last booth."
+
+  for _ in 0..6 { tab.press("h") }
+  expect drawn_road(tab, selector: ".hint") == "0,1 0,0 1,0 2,0 3,0 4,0 4,1 4,2 3,2 2,2 2,3 3,3 4,3"
+  expect caption(tab) == "Psst. The blue dots lead to KIT." and tab.is_disabled("Hint")
+  tab.click(role(:tab, "Crumb Common"))
+  expect tab.count(css(".hint")) == 0 and tab.is_enabled("Hint")
+}
+
+test "the help shows each kind of booth, and keys don't draw behind it" {
+  tab = open_tab("/")
+  tab.click("How to play")
+  expect tab.texts(css("figcaption"))
+    == ["POP → POT", "CLAP → CAP", "PART → PARTY", "HAT → CHAT", "BAG → BANG"]
+  draw(tab, "N")
+  tab.click("To the party")
+  draw(tab, "S")
+  expect drawn_road(tab) == "0,1 0,2"
 }

@@ -17,17 +17,21 @@ pub var route = Road(@party.town)
 pub var refusal: Refusal? = none
 
 var roads_elsewhere = Map<Int, Road>()
+var hints_given = 0
 var stroke: Stroke? = none
 var history = undo.History<Road>.new(max_steps: 100)
 
 pub live crayon_at = @stroke?.at
 pub live can_undo = @history.can_undo()
+pub live hint: Road? = if @hints_given > 0 { @party.hint(@hints_given) } else { none }
+pub live can_hint = @hint?.end() != @party.town.cake
 
 // Each town keeps its road while another is open.
 pub fn open_party(number: Int) {
   if number == @party_number { return }
   settle()
   @history.clear()
+  @hints_given = 0
   @roads_elsewhere[@party_number] = @route
   @party_number = number
   @route = @roads_elsewhere.swap_remove(number) else Road(@party.town)
@@ -83,6 +87,11 @@ pub fn rub_out() {
   settle()
   if @route.is_begun() { @history.record(@route) }
   @route = Road(@party.town)
+}
+
+pub fn give_hint() {
+  settle()
+  if @can_hint { @hints_given += 1 }
 }
 
 pub fn take_back() {

@@ -4,7 +4,7 @@ import ./game
 import ./rules/town { Heading }
 import ./show
 
-pub type Action = step(Heading) | take_back | rub_out | march
+pub type Action = step(Heading) | take_back | rub_out | hint | march
 
 pub const commands: List<Command<Action>> = [
   Command { id: Action.step(:north), label: "Draw up", keys: "up" },
@@ -13,6 +13,7 @@ pub const commands: List<Command<Action>> = [
   Command { id: Action.step(:east), label: "Draw right", keys: "right" },
   Command { id: Action.take_back, label: "Undo", keys: "mod+z" },
   Command { id: Action.rub_out, label: "Rub out the road", keys: "r" },
+  Command { id: Action.hint, label: "Hint", keys: "h" },
   Command { id: Action.march, label: "March", keys: "m" },
 ]
 
@@ -25,6 +26,7 @@ pub fn press(event: KeyEvent) {
     :step(heading) => game.step(heading)
     :take_back => game.take_back()
     :rub_out => game.rub_out()
+    :hint => game.give_hint()
     :march => show.start()
   }
 }

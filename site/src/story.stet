@@ -29,6 +29,11 @@ pub fn describe_road(birthday: Birthday, road: Road) -> Text {
   "Draw a road from {birthday.first_word}, through some booths, to the cake."
 }
 
+pub fn describe_hint(birthday: Birthday, hint: Road) -> Text {
+  word = hint.spellings(birthday.first_word).last() else birthday.first_word
+  "Psst. The blue dots lead to {word}."
+}
+
 // What has just happened, to a parade that has been through these stops.
 pub fn describe_march(birthday: Birthday, stops: [Stop]) -> Text {
   host = birthday.host.letter

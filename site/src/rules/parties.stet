@@ -36,6 +36,14 @@ pub fn Party.winning_road(self) -> Road {
   Road.following(@town, @solution) else panic("a solution breaks the rules of the road")
 }
 
+// The solution as far as this many booths. With the last booth comes the rest of the way.
+pub fn Party.hint(self, booths: Int) -> Road {
+  var road = @winning_road()
+  visits = road.visits()
+  if booths < visits.size { road.cut_back_to(road.corners[visits[booths - 1].distance]) }
+  road
+}
+
 const little_knocking = Party {
   place: "Little Knocking",
   invitation: "It's the silent K's birthday, and it has never once been heard.",

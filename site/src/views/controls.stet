@@ -8,6 +8,9 @@ import ../story
 
 live caption: Text = match (show.act, game.refusal) {
   (:drawing, some(refusal)) => story.describe_refusal(refusal)
+  (:drawing, none)
+    if game.hint is some(hint) and not game.route.corners.starts_with(hint.corners) =>
+      story.describe_hint(game.party.birthday, hint)
   (:drawing, none) => story.describe_road(game.party.birthday, game.route)
   (:walking | :at_booth, _) => story.describe_march(game.party.birthday, show.passed)
   (:hush, _) => "A hush falls."
@@ -38,6 +41,9 @@ pub view Controls() {
 }
 
 view DrawingButtons() {
+  <button disabled={not game.can_hint} on.click={game.give_hint()}>
+    <Icon name={icons.lightbulb}/>"Hint"
+  </button>
   <button disabled={not game.can_undo} on.click={game.take_back()}>
     <Icon name={icons.undo_2}/>"Undo"
   </button>

@@ -6,6 +6,7 @@
 .start { stroke-width: 9; }
 .road { stroke-width: 13; opacity: 0.85; }
 .second-coat { stroke-width: 5; }
+.hint { fill: none; stroke: var(--blue); stroke-width: 8; stroke-dasharray: 0.1 17; }
 
 .opening {
   stroke-width: 5;

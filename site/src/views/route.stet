@@ -18,6 +18,10 @@ pub view Route(road: Road) {
   </g>
 }
 
+pub view Hint(road: Road) {
+  <path class="hint" d={sketch.line_through(road.corners.map(it => position(road.town, it)), 9.0)}/>
+}
+
 // An arrow on each street that the road can take next.
 pub view Openings(road: Road) {
   live end = position(road.town, road.end())

@@ -28,6 +28,7 @@ pub view Stall(booth: Booth, at: Point, is_on_road: Bool = false) {
     class.on-road={is_on_road}
     transform="translate({at.svg()})"
     role="img"
+    data-tip={if not is_on_road { story.describe_booth(booth) }}
     aria-label={story.describe_booth(booth)}
   >
     <path class="counter" d="M-47 -28 L-48 28 Q0 32 48 29 L47 -28 Z"/>

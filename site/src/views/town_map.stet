@@ -6,7 +6,7 @@ import ../game
 import ../show
 import ./cake { Cake }
 import ./marchers { Marchers, Pose }
-import ./route { Openings, Route, WaxCrayon }
+import ./route { Hint, Openings, Route, WaxCrayon }
 import ./scenery { Scenery }
 import ./stall { Stall }
 
@@ -36,6 +36,7 @@ pub view TownMap() {
   >
     <Scenery town={@town}/>
     <Route road={game.route}/>
+    if game.hint is some(hint) { <Hint road={hint}/> }
     for corner, booth in @town.booths {
       <Stall
         booth={booth}

@@ -1,9 +1,11 @@
 // The K Would Like a Word: draw a parade route that lets a silent letter save up its breath.
+import icons { Icon }
 import widgets/tabs
 import widgets/tooltips
 import ./game
 import ./keys
 import ./show
+import ./sound
 import ./views/controls { Controls }
 import ./views/finale { Finale }
 import ./views/help { Help }
@@ -18,7 +20,7 @@ view Page() {
     <header>
       <Title/>
       <PartyTabs/>
-      <div class="tools"><Help/></div>
+      <div class="tools"><MuteButton/><Help/></div>
     </header>
     <tabs.Panel id="parties" class="party">
       <Invitation/>
@@ -30,6 +32,18 @@ view Page() {
     </tabs.Panel>
     <tooltips.Tooltips delay={600ms}/>
   </main>
+}
+
+view MuteButton() {
+  <button
+    class="icon"
+    aria-label="Mute"
+    data-tip="Mute"
+    aria-pressed={sound.is_muted}
+    on.click={sound.toggle()}
+  >
+    <Icon name={if sound.is_muted { icons.volume_x } else { icons.volume_2 }}/>
+  </button>
 }
 
 view Title() {

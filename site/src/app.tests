@@ -41,3 +41,11 @@ test "the help shows each kind of booth, and keys don't draw behind it" {
   draw(tab, "S")
   expect drawn_road(tab) == "0,1 0,2"
 }
+
+test "muting outlasts a reload" {
+  tab = open_tab("/")
+  expect tab.attribute("Mute", "aria-pressed") == "false"
+  tab.click("Mute")
+  tab.reload()
+  expect tab.attribute("Mute", "aria-pressed") == "true"
+}

@@ -1,7 +1,8 @@
 // Plays a parade out in time. The rules have already decided all that happens in it.
 import ./game
 import ./progress
-import ./rules/parade { breath_after }
+import ./rules/parade { Effect, breath_after }
+import ./sound
 
 const seconds_a_street = 0.36
 const pause_at_booth = 1s
@@ -50,6 +51,15 @@ pub fn close() {
   @stops_passed = 0
 }
 
+live beat = @distance.ceil().to_int_clamped()
+
+task beat_drum {
+  run while @act == :walking
+  restart on @beat
+
+  if @distance < F64(@beat) { sound.drum(@beat) }
+}
+
 action play() {
   restart if running
 
@@ -57,6 +67,7 @@ action play() {
     await walk_to(stop.distance)
     @stops_passed += 1
     @act = :at_booth
+    react_to(stop.effect)
     await sleep(pause_at_booth)
   }
 
@@ -79,10 +90,20 @@ fn walk_to(goal: Int) {
   }
 }
 
+fn react_to(effect: Effect) {
+  match effect {
+    :breath => sound.breathe_in(@breath)
+    :repeat => sound.shrug()
+    :heard => sound.gasp()
+    :nonsense => sound.groan()
+  }
+}
+
 fn speak() {
   @act = :hush
   await sleep(1200ms)
   @act = :ahem
+  sound.ahem()
   await sleep(1300ms)
   @act = :speaking
   announce_ending()
@@ -91,7 +112,13 @@ fn speak() {
 
 // A blast counts from the moment that it goes off, even if the show is stopped just afterward.
 fn announce_ending() {
-  if @outcome.ending == :blast { progress.record(game.party.place, @outcome.breath) }
+  word = @outcome.stops.last()?.word else return
+  if @outcome.ending == :blast {
+    progress.record(game.party.place, @outcome.breath)
+    sound.blast(word)
+  } else if @is_heard {
+    sound.mumble(word)
+  }
 }
 
 fn finish() {

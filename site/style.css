@@ -128,6 +128,16 @@ h1 .red { font-size: 1.8em; --lettering-weight: 11; }
   will-change: transform;
 }
 
+@media (width < 58rem) {
+  main > header { flex-wrap: wrap; justify-content: space-between; column-gap: 0.5rem; }
+  h1 { font-size: min(1.45rem, 3.9vw); }
+  [role="tablist"] { order: 1; margin-inline: auto; }
+  .party { grid-template: "invitation" "stage" "controls" "trail" / minmax(0, 1fr); }
+
+  /* A finger on the picture draws and doesn't scroll, so all of it has to fit on the screen. */
+  .stage { justify-self: center; width: min(100% + 2rem, 94dvh * 1000 / 720); }
+}
+
 @media (prefers-reduced-motion: reduce) {
   main * { animation: none !important; transition: none !important; }
 }

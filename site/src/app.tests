@@ -49,3 +49,19 @@ test "muting outlasts a reload" {
   tab.reload()
   expect tab.attribute("Mute", "aria-pressed") == "true"
 }
+
+test "the picture and the March button fit on a laptop's screen, and on a phone's" {
+  (width, height) = each((1280, 720), (375, 780))
+  tab = open_tab("/")
+  tab.resize(width, height)
+  tab.click(role(:tab, "Great Knocking"))
+  draw(tab, "SSEENNEEESSSWNWSWWWSEEEEEENNNN")
+  march = tab.bounding_box("March!")
+  expect not tab.overflows_horizontally(css("html"))
+  expect tab.bounding_box(css("h1")).y >= 0.0 and march.y + march.height <= F64(height)
+}
+
+test "random play never breaks the page" {
+  set_time_limit(120s)
+  open_tab("/").run_random_steps(60)
+}

@@ -28,7 +28,7 @@ test "a press goes on to the next corner or cuts the road back, but can't jump" 
     expect drawn_road(tab) == road
   }
 
-  expect caption(tab) == "Follow a street from the end of your road."
+  expect caption(tab) == "The road keeps to the streets. Follow a red arrow."
   tab.click("Undo")
   expect drawn_road(tab) == "0,1 0,0 1,0 2,0"
 }

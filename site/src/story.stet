@@ -15,7 +15,7 @@ pub fn describe_booth(booth: Booth) -> Text {
 
 pub table describe_refusal(refusal: Refusal) -> Str {
   :past_the_cake => "The road ends at the cake."
-  :no_street     => "Follow a street from the end of your road."
+  :no_street     => "The road keeps to the streets. Follow a red arrow."
   :booth_used    => "The road can't use a booth twice."
   :crossing      => "The road can't cross itself."
 }
@@ -26,7 +26,7 @@ pub fn describe_road(birthday: Birthday, road: Road) -> Text {
     return "Keep the {birthday.host.letter} silent until the last booth."
   }
 
-  "Draw a road from {birthday.first_word}, through some booths, to the cake."
+  "Drag the crayon along the streets, through some booths, to the cake."
 }
 
 pub fn describe_hint(birthday: Birthday, hint: Road) -> Text {

@@ -17,3 +17,10 @@ p {
 
 .refused { color: #b3261c; font-weight: bold; }
 .row { --gap: 0.5rem; }
+
+@media (width < 36rem) {
+  p { flex-basis: 100%; min-height: 2lh; font-size: 1rem; }
+  .row { flex: 1; }
+  button { flex: auto; padding-inline: 0.4rem; }
+  button :global(svg) { display: none; }
+}

@@ -9,7 +9,7 @@ import ./garden { Garden, Table }
 import ./lettering { Lettering }
 import ./marchers { Marchers }
 
-live line = Lineup(game.party.birthday, show.passed)
+live line = Lineup { ..Lineup(game.party.birthday, show.passed), leaver: none }
 live has_spoken = show.act is :speaking | :over
 live is_wrecked = @has_spoken and show.outcome.ending == :blast
 

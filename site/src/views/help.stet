@@ -44,7 +44,7 @@ pub view Help() {
         "If a word has a booth's letter twice, the booth takes the last. "
         "If it has none, nothing happens."
       </p>
-      <shortcuts.Sheet class="wide-only" commands={keys.commands}/>
+      <shortcuts.Sheet class="keys" commands={keys.commands}/>
       <button class="primary" on.click={@is_open = false}>"To the party"</button>
     </dialog.Dialog>
   }

@@ -3,7 +3,7 @@ import ../art/layout { position }
 import ../art/sketch { Crayon, Point }
 import ../rules/town { Corner, Heading, Town }
 
-type Landmark = house | tall_house | tree | flowers | pond
+type Landmark = house | tall_house | tree | flowers | pond | lawn
 
 data Plot { at: Point, landmark: Landmark, color: Crayon }
 
@@ -32,7 +32,11 @@ fn plot_between(town: Town, a: Corner, b: Corner) -> Plot {
   seed = (at.x + at.y * 7.0).to_int_clamped() + town.start.row + town.cake.row
   pick = (sketch.wobble(seed).abs() * 1000.0).to_int_clamped()
   choices = if a.is_beside(b) { in_gaps } else { in_blocks }
-  Plot { at, landmark: choices[pick % choices.size], color: sketch.crayon(pick) }
+
+  // The marchers wait in the block above the start.
+  is_kept_clear = a.toward(:south) == town.start and not a.is_beside(b)
+  landmark = if is_kept_clear { Landmark.lawn } else { choices[pick % choices.size] }
+  Plot { at, landmark, color: sketch.crayon(pick) }
 }
 
 fn street_paths(town: Town) -> Text {
@@ -66,6 +70,7 @@ pub view Scenery(town: Town) {
 
 view Drawing(landmark: Landmark) {
   match landmark {
+    :lawn => {}
     :house => {
       <path class="wall" d="M10 -18 V-29 H17 V-10 M-21 -4 L-22 26 L22 27 L21 -4 Z"/>
       <path class="paint" d="M-28 -3 L-1 -29 L28 -4 Z M-13 26 V9 H-2 V26 Z"/>

@@ -56,13 +56,14 @@ pub view TownMap() {
   </svg>
 }
 
-const feet_below_road = 16.0
-
 // The word marches abreast, so that it reads from left to right whichever way the road turns.
 view Procession() {
   live line = Lineup(game.party.birthday, show.passed)
-  live scale = if show.act == :drawing { 0.85 } else { 1.2 }
-  live size = Point { x: @line.width(), y: @line.height() } * @scale - Point { y: feet_below_road }
+
+  // It waits on the curb, where it hides less of the street.
+  live scale = if show.act == :drawing { 0.8 } else { 1.2 }
+  live offset = Point { y: if show.act == :drawing { -14.0 } else { 16.0 } }
+  live size = Point { x: @line.width(), y: @line.height() } * @scale - @offset
   live at = layout.keep_inside(layout.along(game.route, show.distance), @size)
   live pose: Pose = match (show.act, show.passed.last()?.effect) {
     (:walking, _) => :walking
@@ -70,10 +71,7 @@ view Procession() {
     else => :standing
   }
 
-  <g
-    id="procession"
-    transform="translate({@at.svg()}) translate(0 {feet_below_road}) scale({@scale})"
-  >
+  <g id="procession" transform="translate({@at.svg()}) translate({@offset.svg()}) scale({@scale})">
     <path class="halo" d="M{30.0 - @line.width() / 2.0} -36 h{@line.width() - 60.0}"/>
     <Marchers line={@line} pose={@pose}/>
   </g>

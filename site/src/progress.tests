@@ -13,6 +13,10 @@ test "every party can be won on the page, one after another" {
     if i > 0 { tab.click("Next party") }
     candles = [4, 5, 6, 6, 7, 7, 8, 9][i]
     expect tab.count(css(".flame")) == candles and tab.is_visible("0 of {candles} breaths")
+    expect tab.has_text(
+      css("#goal"),
+      "Make {candles} new words with a silent {Char("KBGWUTEK"[i])},",
+    )
     march_to_end(tab, parties[i].solution)
     expect caption(tab).starts_with("{word}! With {candles} breaths,")
   }

@@ -21,6 +21,12 @@ fn read_entries() -> List<Entry> {
 
 // Returns none for nonsense.
 pub fn look_up(host: Host, spelling: Str) -> Entry? {
+  claim if result is some(entry) {
+    entries.has(entry) and entry.host == host and entry.spelling == spelling
+  } else {
+    every entry in entries { entry.host != host or entry.spelling != spelling }
+  }
+
   entries.first_where(entry => entry.host == host and entry.spelling == spelling)
 }
 

@@ -58,6 +58,10 @@ fn stops_along(birthday: Birthday, visits: [Visit]) -> List<Stop> {
     result[i].word == visits[i].booth.respell(word_before(birthday, result, i))
   }
 
+  claim every i in 0..result.size {
+    result[i].distance == visits[i].distance and result[i].booth == visits[i].booth
+  }
+
   claim every i in 0..result.size { is_judged_right(birthday, result, i) }
 
   // The parade goes on for just as long as the letter stays silent.

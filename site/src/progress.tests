@@ -19,6 +19,7 @@ test "every party can be won on the page, one after another" {
     )
     march_to_end(tab, parties[i].solution)
     expect caption(tab).starts_with("{word}! With {candles} breaths,")
+    expect caption(tab).contains("Everyone has been heard!") == (i == 7)
   }
 
   expect not tab.is_visible("Next party") and tab.count(css(".waiting")) == 0

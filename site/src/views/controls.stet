@@ -23,8 +23,8 @@ live is_won = show.outcome.ending == :blast
 fn postscript() -> Text {
   most = game.party.most_breath
   if not @is_won { return "" }
-  if show.outcome.breath < most { return " Find {most} for a star." }
-  if progress.first_waiting is none { " A star! Everyone has been heard." } else { " A star!" }
+  star = if show.outcome.breath < most { " Find {most} for a star." } else { " A star!" }
+  if progress.first_waiting is none { " Everyone has been heard!{star}" } else { star }
 }
 
 pub view Controls() {

@@ -1,5 +1,5 @@
 import test_tabs { css, open_tab, role }
-import ./helpers { caption, draw, drawn_road }
+import ./helpers { caption, corner_of, draw, drawn_road }
 
 with test_tabs
 
@@ -9,6 +9,24 @@ test "the first town has its six booths, and a cake with four candles" {
   expect tab.is_visible(role(:img, "Swaps the last E for W"))
   expect tab.is_visible(role(:img, "Adds L at the end"))
   expect tab.is_visible(role(:img, "Drops the last N"))
+}
+
+test "each booth stands on its own corner, with a sign that says what it does" {
+  tab = open_tab("/")
+  booths = [
+    ("Swaps the last E for W", "E→W", "1,0"),
+    ("Swaps the last E for O", "E→O", "3,0"),
+    ("Swaps the last W for T", "W→T", "4,1"),
+    ("Swaps the last O for I", "O→I", "3,2"),
+    ("Adds L at the end", "…+L", "1,2"),
+    ("Drops the last N", "−N", "2,3"),
+  ]
+
+  for (label, sign, corner) in booths {
+    booth = "[aria-label='{label}']"
+    expect corner_of(tab, booth) == corner
+    expect tab.attribute(css("{booth} .lettering"), "data-text") == sign
+  }
 }
 
 test "KNEE waits at the start" {

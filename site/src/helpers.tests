@@ -51,3 +51,11 @@ pub fn march_to_end(tab: BrowserTab, directions: Str) {
   tab.click("March!")
   tab.click("Skip ahead")
 }
+
+// The corner that an element stands on. Its transform begins "translate(X Y)".
+pub fn corner_of(tab: BrowserTab, selector: Str) -> Text {
+  transform = tab.attribute(css(selector), "transform") else panic("there's no transform")
+  (numbers, _) = transform.trim_prefix("translate(").cut(')')
+  [x, y] = numbers.words().list() else panic("the transform has another form")
+  corner_at(x, y)
+}

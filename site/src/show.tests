@@ -1,26 +1,30 @@
 import test_tabs { BrowserTab, becomes_true, css, open_tab, wait }
-import ./helpers { caption, corner_at, draw, drawn_road, march_to_end, to_keel, to_kit }
+import ./helpers { caption, corner_of, draw, drawn_road, march_to_end, to_keel, to_kit }
 
 with test_tabs
 
 fn marchers(tab: BrowserTab) -> Text { tab.name_of(css(".marchers")) }
 
-// Their transform begins "translate(X Y)".
-fn marchers_corner(tab: BrowserTab) -> Text {
-  transform = tab.attribute(css("#procession"), "transform") else panic("there's no transform")
-  [x, y] = transform.trim_prefix("translate(").cut(')').0.words().list() else panic("it's changed")
-  corner_at(x, y)
+fn marchers_corner(tab: BrowserTab) -> Text { corner_of(tab, "#procession") }
+
+// How many times the size of its outline the K's coloring is. Its style is "scale: N".
+fn swelling(tab: BrowserTab) -> F64 {
+  style = tab.attribute(css(".swelling"), "style") else panic("there's no style")
+  style.trim_prefix("scale:").trim_suffix(";").trim().to_float() else panic("there's no scale")
 }
 
-test "the word changes at each booth in turn" {
+test "the word changes at each booth in turn, and the K swells" {
   tab = open_tab("/")
   expect tab.is_disabled("March!")
   draw(tab, to_kit)
   tab.click("March!")
   expect marchers(tab) == "KNEE, walking" and caption(tab) == "KNEE sets off, holding hands."
-  for (word, corner) in [("KNEW", "1,0"), ("KNOW", "3,0"), ("KNIT", "3,2")] {
+  expect swelling(tab) == 1.0
+  for (word, corner, size) in [
+    ("KNEW", "1,0", 1.55), ("KNOW", "3,0", 1.86), ("KNIT", "3,2", 2.35),
+  ] {
     expect becomes_true(5s, () => marchers(tab) == "{word}, standing")
-    expect marchers_corner(tab) == corner
+    expect marchers_corner(tab) == corner and swelling(tab).is_near(size, 0.01)
     expect caption(tab) == "{word}. Not a peep, so the K takes a breath."
   }
 
@@ -74,4 +78,20 @@ test "a double click on March doesn't skip the parade" {
   _ = tab.bounding_box("March!")  // This moves the test to a browser that has a layout.
   tab.double_click("March!")
   expect marchers(tab) == "KNEE, walking"
+}
+
+test "a letter that's heard before the last booth speaks there, and walks no further" {
+  tab = open_tab("/")
+  draw(tab, to_keel)
+  tab.press("m")
+  expect becomes_true(5s, () => marchers(tab) == "KEEL, standing")
+  expect becomes_true(2s, () => marchers(tab) == "KEEL, walking")
+  tab.click("Stop")
+
+  // This road goes on to one more booth.
+  draw(tab, "WN")
+  tab.press("m")
+  expect becomes_true(5s, () => marchers(tab) == "KEEL, standing")
+  wait(1200ms)
+  expect caption(tab) == "A hush falls."
 }

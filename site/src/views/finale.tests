@@ -17,6 +17,7 @@ test "after a tiny ahem, KIT blows out every candle and strips the bunting" {
   expect tab.count(css(".flame")) == 0 and tab.count(css(".smoke")) == 4
   expect tab.is_visible(css(".blast")) and not tab.is_visible(css(".flag"))
   expect tab.count(css(".wash")) == 0
+  expect tab.attribute(css(".shout .lettering"), "data-text") == "KIT!"
 }
 
 test "speaking too early wobbles one candle, and leaves the road to be changed" {

@@ -9,7 +9,7 @@ pub view Lettering(text: Str, is_colorful: Bool = false) {
   live letters = text.char_list()
   live left = (pitch - letter_width - F64(@letters.size) * pitch) / 2.0
 
-  <g class="lettering">
+  <g class="lettering" data-text={text}>
     for i, letter in @letters key i {
       tilt = (sketch.wobble(i + @letters.size) * 4.0).to_fixed(1)
       <path

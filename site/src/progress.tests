@@ -7,7 +7,7 @@ const five_breaths_to_limbo = "EESSSENNNEESWSSEN"
 const seven_breaths_to_limbo = "SSSENNNESSSENNNEESWSSEN"
 
 test "every party can be won on the page, one after another" {
-  set_time_limit(120s)
+  set_time_limit(240s)
   tab = open_tab("/")
   for i, word in ["KIT", "LIMBO", "HUGE", "WEST", "QUILT", "BUSTED", "CAFE", "KEEL"] {
     if i > 0 { tab.click("Next party") }

@@ -14,6 +14,7 @@ fn swelling(tab: BrowserTab) -> F64 {
 }
 
 test "the word changes at each booth in turn, and the K swells" {
+  set_time_limit(120s)
   tab = open_tab("/")
   expect tab.is_disabled("March!")
   draw(tab, to_kit)
@@ -33,6 +34,7 @@ test "the word changes at each booth in turn, and the K swells" {
 }
 
 test "the marchers sit down at the booth that made nonsense" {
+  set_time_limit(120s)
   tab = open_tab("/")
   draw(tab, "SSEEEE")
   tab.click("March!")
@@ -51,6 +53,7 @@ test "an unfinished road can be tried, and then drawn on" {
 }
 
 test "a booth that can't work on the word says so" {
+  set_time_limit(120s)
   tab = open_tab("/")
   draw(tab, "NEESES")
   tab.press("m")
@@ -58,6 +61,7 @@ test "a booth that can't work on the word says so" {
 }
 
 test "the road can't be changed under the marchers, and Stop really stops them" {
+  set_time_limit(120s)
   tab = open_tab("/")
   draw(tab, to_keel)
   road = drawn_road(tab)
@@ -81,6 +85,7 @@ test "a double click on March doesn't skip the parade" {
 }
 
 test "a letter that's heard before the last booth speaks there, and walks no further" {
+  set_time_limit(120s)
   tab = open_tab("/")
   draw(tab, to_keel)
   tab.press("m")

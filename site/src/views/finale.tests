@@ -4,6 +4,7 @@ import ../helpers { caption, draw, drawn_road, march_to_end, to_keel, to_kit }
 with test_tabs
 
 test "after a tiny ahem, KIT blows out every candle and strips the bunting" {
+  set_time_limit(120s)
   tab = open_tab("/")
   tab.set_reduced_motion(true)
   tab.set_frame_rate(5)

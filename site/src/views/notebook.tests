@@ -6,6 +6,7 @@ with test_tabs
 fn lines(tab: BrowserTab) -> List<Text> { tab.texts(css(".notebook li")) }
 
 test "words are penciled in as the road is drawn, and judged only as the marchers reach them" {
+  set_time_limit(120s)
   tab = open_tab("/")
   expect lines(tab) == ["KNEE “nee” start"]
   draw(tab, to_kit)

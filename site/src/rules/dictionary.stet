@@ -1,4 +1,5 @@
 // Decides whether a spelling is a word, and whether the birthday letter is silent in it.
+import ./phonics
 import ./words { Host, Voice }
 
 pub data Entry { host: Host, spelling: Text, said: Text, voice: Voice }
@@ -30,22 +31,32 @@ pub fn look_up(host: Host, spelling: Str) -> Entry? {
   entries.first_where(entry => entry.host == host and entry.spelling == spelling)
 }
 
-pub fn voice_in(host: Host, spelling: Str) -> Voice? { look_up(host, spelling)?.voice }
+pub fn voice_in(host: Host, spelling: Str) -> Voice? {
+  claim if result is some(voice) {
+    any entry in entries {
+      entry.host == host and entry.spelling == spelling and entry.voice == voice
+    }
+  } else {
+    every entry in entries { entry.host != host or entry.spelling != spelling }
+  }
 
-// A mark made by hand could be a slip, so two other witnesses have to agree with each one. The
-// letter also has to appear just once, so that there's no doubt which one is meant.
+  look_up(host, spelling)?.voice
+}
+
+// A mark made by hand could be a slip, so two witnesses have to agree with each one: the word's
+// spelling and its pronunciation. The letter also has to appear just once, so that there's no doubt
+// which one is meant.
 const is_every_mark_right: Bool = entries.all(is_marked_right)
 
 claim is_every_mark_right
 
 fn is_marked_right(entry: Entry) -> Bool {
-  is_silent = entry.voice == :silent
   entry.spelling.count("{entry.host.letter}") == 1
-    and is_silent == is_spelled_silent(entry.host, entry.spelling)
-    and is_silent != is_sounded(entry.host, entry.said)
+    and (entry.voice == :silent) == is_spelled_silent(entry.host, entry.spelling)
+    and phonics.voice_of(entry.host.letter, entry.spelling, entry.said) == entry.voice
 }
 
-// The first witness is the rules of spelling that are taught in school.
+// These are the rules of spelling that are taught in school.
 fn is_spelled_silent(host: Host, spelling: Str) -> Bool {
   match host {
     :k => spelling.starts_with("KN")
@@ -54,19 +65,9 @@ fn is_spelled_silent(host: Host, spelling: Str) -> Bool {
     :w => spelling.starts_with("WR")
     :u => spelling.starts_with("GUI") or spelling.starts_with("BUI")
     :t => spelling.contains("STL")
-    :e => spelling.ends_with("E") and spelling != "CAFE"  // That one came from French.
+    // A word's only vowel has to be heard, as in ME. CAFE came from French.
+    :e => spelling.ends_with("E") and has_vowel_besides_e(spelling) and spelling != "CAFE"
   }
 }
 
-// The second is whether the pronunciation has any sound that the letter could be making.
-fn is_sounded(host: Host, said: Str) -> Bool {
-  match host {
-    :k => said.has('k')
-    :b => said.has('b')
-    :g => said.has('g') or said.has('j') or said.has('f')
-    :w => said.has('w')
-    :u => said.has('u') or said.has('w') or said.contains("oo")
-    :t => said.has('t')
-    :e => said.has('-')  // A final E that's heard makes a second syllable.
-  }
-}
+fn has_vowel_besides_e(spelling: Str) -> Bool { spelling.bytes.any(letter => "AIOUY".has(letter)) }

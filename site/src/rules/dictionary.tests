@@ -27,3 +27,39 @@ test "the witnesses agree with each mark, and would catch it if it were turned r
     expect is_marked_right(entry) and not is_marked_right(Entry { ..entry, voice })
   }
 }
+
+fn accepted_marks(host: Host, spelling: Str, said: Str) -> List<Voice> {
+  Voice.all.filter(voice => is_marked_right(Entry { host, spelling, said, voice }))
+}
+
+// These words aren't in the game, but a new town could bring them in.
+test accepted_marks {
+  :e, "ME", "mee"           => [:heard]
+  :e, "SHE", "shee"         => [:heard]
+  :e, "THE", "thuh"         => [:heard]
+  :e, "BED", "bed"          => [:heard]
+  :e, "MISTAKE", "mis-tayk" => [:silent]
+  :g, "FIGHT", "fite"       => [:silent]
+  :b, "THUMB", "thum"       => [:silent]
+  :t, "CASTLE", "kass-ul"   => [:silent]
+}
+
+test "a word that breaks a rule of spelling gets no mark, until the rule has been mended" {
+  expect accepted_marks(:e, "ACME", "ak-mee") == []
+  expect accepted_marks(:g, "GHOST", "gohst") == []
+  expect accepted_marks(:g, "LOUGH", "lok") == []
+  expect accepted_marks(:k, "KNISH", each("k-nish", "cuh-nish")) == []
+}
+
+test "a word that has its letter twice, or not at all, gets no mark" {
+  expect accepted_marks(:k, "KNOCK", "nok") == [] and accepted_marks(:k, "KINK", "kink") == []
+  expect accepted_marks(:k, "CAT", "kat") == []
+}
+
+test "no word is accepted if its pronunciation is missing, has lost its start or runs on" {
+  for entry in entries {
+    for said in ["", entry.said[1..], "{entry.said}p"] {
+      expect accepted_marks(entry.host, entry.spelling, said) == []
+    }
+  }
+}

@@ -1,0 +1,53 @@
+// Sounds a word out letter by letter, to find which letters its pronunciation needs.
+import ./words { Voice }
+
+// The sounds that a letter can make, as words.stet writes them.
+fn sounds_of(letter: Char) -> List<Text> {
+  match letter {
+    'A' => ["a", "ah", "ay"]
+    'E' => ["e", "ee", "ay", "i", "uh", "yoo"]
+    'I' => ["i", "y"]
+    'O' => ["o", "oh", "oo", "u"]
+    'U' => ["u", "oo", "yoo", "w"]
+    'C' => ["k", "s"]
+    'G' => ["g", "j", "f"]
+    'L' => ["l", "ul"]
+    'Q' => ["k"]
+    'S' => ["s", "ss", "z"]
+    'X' => ["ks"]
+    else => ["{letter}".lower_ascii()]
+  }
+}
+
+// These often only color the sound before them, as in KNEE, WHIT and KNOW.
+fn can_blend_in(letter: Char) -> Bool { letter is 'E' | 'H' | 'W' }
+
+// A letter is silent if the others account for the whole pronunciation, and heard if it takes one
+// of the letter's own sounds as well. Returns none if neither reading fits, or if both do.
+pub fn voice_of(letter: Char, spelling: Str, said: Str) -> Voice? {
+  sounds = said.replace("-", "")
+  if sounds.is_empty() { return none }
+  [voice] = Voice.all.filter(it => can_be_read(spelling, sounds, letter, it)) else return none
+  voice
+}
+
+fn can_be_read(spelling: Str, said: Str, judged: Char, voice: Voice) -> Bool {
+  // For each way to read the letters so far, this has what's left of the pronunciation.
+  var rests: List<Text> = [said]
+  for at, letter in spelling.char_list() {
+    if letter == judged and voice == :silent { continue }
+    var sounds = sounds_of(letter)
+
+    // A spare e marks a long vowel, as in "lite". It could hide an E that's heard, so a word that's
+    // judged for its E has to do without, as in "lyk".
+    if judged != 'E' { sounds += sounds.map(sound => "{sound}e") }
+    if at > 0 and letter != judged and can_blend_in(letter) { sounds.push("") }
+    rests = rests.flat_map(rest => after_any(sounds, rest))
+  }
+
+  rests.has("")
+}
+
+fn after_any(sounds: [Text], said: Str) -> List<Text> {
+  sounds.filter_map(sound => "{try said.strip_prefix(sound)}")
+}

@@ -39,6 +39,7 @@ pub fn Booth.change_to(self, word: [Char]) -> Change? {
 fn find_last(word: [Char], letter: Char) -> Size? { word.find_last_where(other => other == letter) }
 
 pub fn Booth.apply(self, word: [Char]) -> List<Char> {
+  claim does_as_signed(self, word, result)
   claim result == word or is_one_letter_apart(word, result)
 
   var letters: List<Char> = word
@@ -52,7 +53,27 @@ pub fn Booth.apply(self, word: [Char]) -> List<Char> {
 }
 
 pub fn Booth.respell(self, spelling: Str) -> Text {
-  @apply(spelling.char_list()).map(letter => "{letter}").join("")
+  claim does_as_signed(self, spelling.char_list(), result.char_list())
+
+  Text.from_chars(@apply(spelling.char_list()))
+}
+
+spec fn does_as_signed(booth: Booth, word: [Char], made: [Char]) -> Bool {
+  match booth {
+    :add_first(letter) => made == [letter] + word
+    :add_last(letter) => made == word + [letter]
+    :add_after(needed, _) | :drop(needed) | :swap(needed, _) if not word.has(needed) => made == word
+    :add_after(anchor, letter) => is_last_replaced(word, anchor, [anchor, letter], made)
+    :drop(letter) => is_last_replaced(word, letter, [], made)
+    :swap(from, to) => is_last_replaced(word, from, [to], made)
+  }
+}
+
+spec fn is_last_replaced(word: [Char], letter: Char, replacement: [Char], made: [Char]) -> Bool {
+  any at in 0..word.size {
+    rest = word[at + 1..]
+    word[at] == letter and not rest.has(letter) and made == word[..at] + replacement + rest
+  }
 }
 
 spec fn is_one_letter_apart(a: [Char], b: [Char]) -> Bool {

@@ -26,14 +26,21 @@ pub fn march(birthday: Birthday, road: Road) -> Parade {
   spec last_word = result.stops.last()?.word else birthday.first_word
   spec last_voice = voice_in(birthday.host, last_word)
   spec has_stops = result.stops.size > 0
+  spec is_heard = has_stops and last_voice == :heard
+  spec stays_silent = not has_stops or last_voice == :silent
+  spec has_breath = result.breath >= birthday.candles
   spec is_finished = road.reaches_cake() and result.stops.size == road.visits().size
   claim result.stops == stops_along(birthday, road.visits())
   claim result.breath == result.stops.count(stop => stop.effect == :breath)
-  claim (result.ending == :blast)
-    == (has_stops and last_voice == :heard and is_finished and result.breath >= birthday.candles)
-  claim (result.ending is :blast | :short_of_breath | :blurted)
-    == (has_stops and last_voice == :heard)
+  claim (result.ending == :blast) == (is_heard and has_breath and is_finished)
+  claim (result.ending == :blurted) == (is_heard and has_breath and not is_finished)
+  claim (result.ending == :short_of_breath) == (is_heard and not has_breath)
   claim (result.ending == :sat_down) == (has_stops and last_voice is none)
+  claim (result.ending == :never_heard) == (stays_silent and road.reaches_cake())
+  claim (result.ending == :road_ran_out) == (stays_silent and not road.reaches_cake())
+
+  // No win comes cheap. It takes a booth for each candle, and one more to speak at.
+  claim if result.ending == :blast { road.visits().size > birthday.candles }
 
   visits = road.visits()
   stops = stops_along(birthday, visits)
@@ -89,6 +96,8 @@ fn stops_along(birthday: Birthday, visits: [Visit]) -> List<Stop> {
 
 // The word that arrives at a stop. Past the last stop, it's the word that the parade ends with.
 pub fn word_before(birthday: Birthday, stops: [Stop], index: Int) -> Text {
+  claim result == (stops[..index].last()?.word else birthday.first_word)
+
   if index == 0 { birthday.first_word } else { stops[index - 1].word }
 }
 

@@ -26,6 +26,11 @@ test "the letter has to speak at the last booth before the cake" {
   expect march_past("E>W E>O W>T O>I -N . .").ending == :blast
 }
 
+test "a letter that's both short of breath and in the wrong place is told about its breath" {
+  expect march_past("E>W E>O W>T O>I -N +S", candles: 5).ending == :short_of_breath
+  expect march_past("E>W E>O W>T O>I -N", candles: 5, length: 5).ending == :short_of_breath
+}
+
 test "a word that's been seen before gives no breath, and nor does the first" {
   parade = march_past("E>W W>E E>W -S")
   expect parade.stops.map(stop => stop.effect) == [:breath, :repeat, :repeat, :repeat]

@@ -16,11 +16,19 @@ pub type Road { pub readonly town: Town, pub readonly corners: List<Corner> }
 
 pub fn Road.new(town: Town) -> Road { Road { town, corners: [town.start] } }
 
-pub fn Road.end(self) -> Corner { @corners[@corners.size - 1] }
+pub fn Road.end(self) -> Corner {
+  claim result == @corners.last()
+
+  @corners[@corners.size - 1]
+}
 
 pub fn Road.is_begun(self) -> Bool { @corners.size > 1 }
 
-pub fn Road.reaches_cake(self) -> Bool { @end() == @town.cake }
+pub fn Road.reaches_cake(self) -> Bool {
+  claim result == @corners.has(@town.cake)
+
+  @end() == @town.cake
+}
 
 // Says why the road can't go on to this corner, or returns none if it can.
 pub fn Road.refusal(self, next: Corner) -> Refusal? {

@@ -13,6 +13,8 @@ pub type Road { pub readonly town: Town, pub readonly corners: List<Corner> }
   claim every later in 0..@corners.size {
     every earlier in 0..later { @corners[earlier] != @corners[later] }
   }
+  // It never moves to another town.
+  claim every method { identical(@town, old @town) }
 
 pub fn Road.new(town: Town) -> Road { Road { town, corners: [town.start] } }
 
@@ -32,6 +34,14 @@ pub fn Road.reaches_cake(self) -> Bool {
 
 // Says why the road can't go on to this corner, or returns none if it can.
 pub fn Road.refusal(self, next: Corner) -> Refusal? {
+  claim match result {
+    some(:past_the_cake) => @corners.has(@town.cake)
+    some(:no_street) => not @town.has_street(@end(), next)
+    some(:booth_used) => @corners.has(next) and @town.booths.has(next)
+    some(:crossing) => @corners.has(next) and not @town.booths.has(next)
+    none => @town.has_street(@end(), next) and not @corners.has(next) and not @reaches_cake()
+  }
+
   if @reaches_cake() { return Refusal.past_the_cake }
   if not @town.has_street(@end(), next) { return Refusal.no_street }
   if not @corners.has(next) { return none }
@@ -50,6 +60,9 @@ pub fn Road.extend(edit self, next: Corner) -> Refusal? {
 
 // Rubs out whatever comes after this corner, if it's on the road.
 pub fn Road.cut_back_to(edit self, corner: Corner) {
+  claim (old @corners).starts_with(@corners)
+  claim if old @corners.has(corner) { @end() == corner } else { identical(self, old self) }
+
   if @corners.find(corner) is some(at) { @corners.truncate(at + 1) }
 }
 
@@ -74,6 +87,11 @@ pub fn Road.visits(self) -> List<Visit> {
 
 // What each booth on the road would spell, whether or not that's a word.
 pub fn Road.spellings(self, first_word: Str) -> List<Text> {
+  claim result.size == @visits().size
+  claim every i in 0..result.size {
+    result[i] == @visits()[i].booth.respell(if i == 0 { first_word } else { result[i - 1] })
+  }
+
   var words = List<Text>()
   for visit in @visits() {
     words.push(visit.booth.respell(words.last() else first_word))
@@ -84,6 +102,8 @@ pub fn Road.spellings(self, first_word: Str) -> List<Text> {
 
 // Follows compass directions such as "NEES", and returns none if the road can't go that way.
 pub fn Road.following(town: Town, directions: Str) -> Road? {
+  claim if result is some(road) { identical(road.town, town) }
+
   var road = Road(town)
   for initial in directions.lower_ascii().bytes {
     heading = try Heading.all.first_where(it => it.name[0] == initial)

@@ -26,6 +26,10 @@ test "a step that's refused gives its reason" {
 
 test "a road can't jump" { expect Road(village).refusal(village.cake) == :no_street }
 
+test "directions that break a rule give no road, even if the rest could be followed" {
+  expect Road.following(village, each("WE", "ESWN", "EWS", "EESSW", "EXE")) is none
+}
+
 test "a corner that's rubbed out can be used again" {
   var road = road_along("EESS")
   road.cut_back_to(village.start)

@@ -28,6 +28,9 @@ pub data Town {
 }
 
 pub fn Town.has_street(self, a: Corner, b: Corner) -> Bool {
+  claim result
+    == (a.is_beside(b) and any street in @streets { street == (a, b) or street == (b, a) })
+
   a.is_beside(b) and (@streets.has((a, b)) or @streets.has((b, a)))
 }
 

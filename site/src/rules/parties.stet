@@ -33,11 +33,22 @@ fn is_solved(party: Party) -> Bool {
 }
 
 pub fn Party.winning_road(self) -> Road {
+  claim identical(result.town, @town)
+
   Road.following(@town, @solution) else panic("a solution breaks the rules of the road")
 }
 
 // The solution as far as this many booths. With the last booth comes the rest of the way.
 pub fn Party.hint(self, booths: Int) -> Road {
+  require booths > 0
+  spec whole = @winning_road()
+  claim identical(result.town, @town) and whole.corners.starts_with(result.corners)
+  claim if booths < whole.visits().size {
+    result.corners.size == whole.visits()[booths - 1].distance + 1
+  } else {
+    result.corners == whole.corners
+  }
+
   var road = @winning_road()
   visits = road.visits()
   if booths < visits.size { road.cut_back_to(road.corners[visits[booths - 1].distance]) }

@@ -68,3 +68,25 @@ test "the first party is the one in the brief" {
   stops = parade.march(parties[0].birthday, parties[0].winning_road()).stops
   expect stops.map(stop => stop.word) == ["KNEW", "KNOW", "KNOT", "KNIT", "KIT"]
 }
+
+test "each hint passes one more booth, and following them all wins" {
+  party = parties[each(0..parties.size)]
+  var road = Road(party.town), booths = 0
+  while not road.reaches_cake() {
+    booths += 1
+    for corner in party.hint(booths).corners[road.corners.size..] {
+      expect road.extend(corner) is none
+    }
+
+    expect road.visits().size == booths
+  }
+
+  expect parade.march(party.birthday, road).ending == :blast
+}
+
+test "no street leads off the map" {
+  town = parties[each(0..parties.size)].town
+  for corner in town.streets.flat_map(((from, to)) => [from, to]) {
+    expect 0 <= corner.column < town.columns and 0 <= corner.row < town.rows
+  }
+}

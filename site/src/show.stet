@@ -13,7 +13,7 @@ pub var act = Act.drawing
 pub var distance = 0.0  // This counts streets from the start.
 var stops_passed = 0
 
-// The road can't change during a show, since game.settle ends the show first.
+// The road can't change during a show, since game.stet ends the show first.
 pub live outcome = parade.march(game.party.birthday, game.route)
 pub live passed: List<parade.Stop> = @outcome.stops[..@stops_passed]
 pub live breath = breath_after(@passed)

@@ -1,0 +1,98 @@
+// Every road that the page holds. They share one record with the open party's number, so that no
+// handler can put a road in the wrong town.
+import ./art/sketch { Point }
+import ./art/tracing
+import ./rules/parties { parties }
+import ./rules/road { Refusal, Road }
+import ./rules/town { Heading }
+
+const max_undo_steps = 100
+
+// A drag that's under way. It keeps the road as it was, so that Undo takes back the whole drag.
+pub data Stroke { pointer: Int, at: Point, before: Road }
+
+pub type Sketchbook {
+  pub readonly party_number: Int,
+  pub readonly road: Road,
+  pub readonly refusal: Refusal? = none,
+  pub readonly stroke: Stroke? = none,
+  earlier_roads: List<Road> = [],
+  roads_elsewhere: Map<Int, Road> = Map(),
+}
+  claim belongs_to(@road, @party_number)
+  claim if @stroke is some(held) { belongs_to(held.before, @party_number) }
+  claim every road in @earlier_roads { belongs_to(road, @party_number) }
+  claim every number, road in @roads_elsewhere { belongs_to(road, number) }
+
+spec fn belongs_to(road: Road, party_number: Int) -> Bool {
+  0 <= party_number < parties.size and identical(road.town, parties[party_number].town)
+}
+
+pub fn Sketchbook.new(party_number: Int) -> Sketchbook {
+  Sketchbook { party_number, road: Road(parties[party_number].town) }
+}
+
+// Each town keeps its road while another is open.
+pub fn Sketchbook.open_party(edit self, number: Int) {
+  claim @party_number == number
+
+  @settle()
+  @earlier_roads.clear()
+  @roads_elsewhere[@party_number] = @road
+  @party_number = number
+  @road = @roads_elsewhere.swap_remove(number) else Road(parties[number].town)
+}
+
+pub fn Sketchbook.begin_stroke(edit self, pointer: Int, at: Point) {
+  @settle()
+  @stroke = Stroke { pointer, at, before: @road }
+  @refusal = tracing.press(edit @road, at)
+}
+
+pub fn Sketchbook.move_stroke(edit self, to: Point) {
+  held = @stroke else return
+  end = @road.end()
+  refused = tracing.drag(edit @road, held.at, to)
+  if refused is not none or @road.end() != end { @refusal = refused }
+  @stroke = Stroke { ..held, at: to }
+}
+
+pub fn Sketchbook.end_stroke(edit self) {
+  held = @stroke.take() else return
+  if held.before != @road { @remember(held.before) }
+}
+
+// Whatever is done to the road first ends any drag that's under way.
+pub fn Sketchbook.settle(edit self) {
+  @end_stroke()
+  @refusal = none
+}
+
+pub fn Sketchbook.step(edit self, heading: Heading) {
+  @settle()
+  before = @road
+  next = before.end().toward(heading)
+  if next == before.before_end() { @road.cut_back_to(next) } else { @refusal = @road.extend(next) }
+
+  if @refusal is none { @remember(before) }
+}
+
+pub fn Sketchbook.rub_out(edit self) {
+  @settle()
+  before = replace(edit @road, Road(parties[@party_number].town))
+  if before.is_begun() { @remember(before) }
+}
+
+pub fn Sketchbook.can_undo(self) -> Bool { not @earlier_roads.is_empty() }
+
+pub fn Sketchbook.take_back(edit self) {
+  @settle()
+  if @earlier_roads.pop() is some(road) { @road = road }
+}
+
+fn Sketchbook.remember(edit self, take road: Road) {
+  proved require belongs_to(road, @party_number)
+
+  @earlier_roads.push(road)
+  if @earlier_roads.size > max_undo_steps { _ = @earlier_roads.remove(0) }
+}

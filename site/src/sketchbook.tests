@@ -1,0 +1,69 @@
+import ./rules/town { Corner }
+
+// With only three towns, generated moves often come back to one.
+type TownNumber = Int where 0 <= it < 3
+type Move = steps(List<Heading>) | rub_out | take_back | open_party(TownNumber)
+
+test "drawing, Undo and changing towns agree with plain lists of corners" (moves: List<Move>) {
+  var book = Sketchbook(0), open = 0, earlier = List<List<Corner>>()
+  var drawn: List<List<Corner>> = parties.map(party => List.filled(1, party.town.start))
+  for move in moves {
+    town = parties[open].town
+    match move {
+      :steps(headings) => for heading in headings {
+        book.step(heading)
+        before = copy drawn[open]
+        end = before[before.size - 1]
+        next = end.toward(heading)
+        if before.get(before.size - 2) == next {
+          _ = drawn[open].pop()
+        } else if town.has_street(end, next) and not before.has(next) and end != town.cake {
+          drawn[open].push(next)
+        }
+
+        if drawn[open] != before { earlier.push(before) }
+      }
+      :rub_out => {
+        book.rub_out()
+        if drawn[open].size > 1 { earlier.push(drawn[open]) }
+        drawn[open] = [town.start]
+      }
+      :take_back => {
+        book.take_back()
+        if earlier.pop() is some(corners) { drawn[open] = corners }
+      }
+      :open_party(number) => {
+        book.open_party(number)
+        open = number
+        earlier.clear()
+      }
+    }
+
+    expect book.party_number == open and book.road.corners == drawn[open]
+    expect book.can_undo() == not earlier.is_empty()
+  }
+}
+
+test "Undo goes back a hundred steps, and forgets the ones before" {
+  var book = Sketchbook(0)
+  book.step(:north)
+  for i in 0..100 {
+    book.step(if i % 2 == 0 { :east } else { :west })
+  }
+
+  for _ in 0..99 { book.take_back() }
+  expect book.can_undo()
+  book.take_back()
+  expect not book.can_undo() and book.road == Road.following(parties[0].town, "N")
+}
+
+test "changing towns in the middle of a drag leaves the drag behind" {
+  var book = Sketchbook(0)
+  book.begin_stroke(1, Point { x: 88.0, y: 481.0 })
+  book.open_party(1)
+  book.move_stroke(Point { x: 88.0, y: 301.0 })
+  book.take_back()
+  expect book.road == Road(parties[1].town)
+  book.open_party(0)
+  expect book.road == Road.following(parties[0].town, "S")
+}

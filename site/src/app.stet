@@ -4,6 +4,7 @@ import widgets/tabs
 import widgets/tooltips
 import ./game
 import ./keys
+import ./progress
 import ./show
 import ./sound
 import ./views/controls { Controls }
@@ -14,6 +15,9 @@ import ./views/lettering { Written }
 import ./views/notebook { Notebook }
 import ./views/party_tabs { PartyTabs }
 import ./views/town_map { TownMap }
+
+// Apart from the mute button, nothing saves or erases anything without a Blast to show for it.
+claim never uses Storage.set except [progress.record, sound.toggle]
 
 view Page() {
   <main on.keydown={keys.press(event)}>

@@ -1,4 +1,4 @@
-import test_tabs { css, open_blank_tab, open_tab, role, wait }
+import test_tabs { becomes_true, css, open_blank_tab, open_tab, role, wait }
 import ./helpers { caption, draw, drawn_road, march_to_end, to_keel, to_kit }
 
 with test_tabs
@@ -75,4 +75,53 @@ test "saved text that can't be read counts as a new game" {
   tab.store(:local, "blasts", "[[")
   tab.visit("/")
   expect tab.count(css(".waiting")) == 8
+}
+
+test "a blast joins the wins that an earlier visit saved, and never lowers one" {
+  (before, after) = each((3, 4), (4, 4), (9, 9))
+  tab = open_blank_tab()
+  tab.store(:local, "blasts", saved_text(before))
+  tab.visit("/")
+  tab.click(
+    role(:tab, if before < 4 { "Little Knocking, won" } else { "Little Knocking, won with a star" })
+  )
+  march_to_end(tab, to_kit)
+  expect tab.stored(:local, "blasts") == saved_text(after)
+}
+
+fn saved_text(first_breath: Int) -> Text {
+  form = `{"breath_by_place":{"Little Knocking":N,"Mute Lane":8,"Old Town":2}}`
+  form.replace("N", "{first_breath}")
+}
+
+test "no other ending saves anything" {
+  (directions, ending) = each(
+    (to_keel, "spoke too early"),
+    ("NEEEESSWWSE", "must speak at the last booth"),
+    ("SSEEEE", "sit down"),
+    ("NEEEESSWSE", "still silent in KNIT"),
+    ("NEES", "run out of road"),
+  )
+
+  tab = open_tab("/")
+  march_to_end(tab, directions)
+  expect caption(tab).contains(ending) and tab.stored(:local, "blasts") is none
+}
+
+test "a blast is saved for its own town as it goes off, and not at the ahem" {
+  set_time_limit(120s)
+  (moment, expected) = each(
+    ("The K would like a word.", ""),
+    ("KIT! With 4 breaths", `{"breath_by_place":{"Little Knocking":4}}`),
+  )
+
+  tab = open_tab("/")
+  tab.set_frame_rate(5)
+  tab.click("Mute")
+  draw(tab, to_kit)
+  tab.click("March!")
+  expect becomes_true(20s, () => caption(tab).starts_with(moment))
+  tab.click(role(:tab, "Gnome Green"))
+  wait(5s)
+  expect (tab.stored(:local, "blasts") else "") == expected
 }

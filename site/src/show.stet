@@ -1,6 +1,7 @@
 // Plays a parade out in time. The rules have already decided all that happens in it.
 import ./game
 import ./progress
+import ./rules/blasts { Blast }
 import ./rules/parade { Effect, breath_after }
 import ./sound
 
@@ -113,8 +114,8 @@ fn speak() {
 // A blast counts from the moment that it goes off, even if the show is stopped just afterward.
 fn announce_ending() {
   word = @outcome.stops.last()?.word else return
-  if @outcome.ending == :blast {
-    progress.record(game.party.place, @outcome.breath)
+  if Blast.along(game.party, game.route) is some(blast) {
+    progress.record(blast)
     sound.blast(word)
   } else if @is_heard {
     sound.mumble(word)

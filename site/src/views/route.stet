@@ -4,6 +4,10 @@ import ../art/sketch { Point }
 import ../rules/road { Road }
 import ../rules/town { Heading }
 
+fn first_coat(points: [Point]) -> Text { sketch.line_through(points, 9.0) }
+
+fn second_coat(points: [Point]) -> Text { sketch.line_through(points, 17.0, seed: 1) }
+
 pub view Route(road: Road) {
   live points = road.corners.map(corner => position(road.town, corner))
 
@@ -13,13 +17,13 @@ pub view Route(road: Road) {
       transform="translate({@points[0].svg()})"
       d={sketch.scribble(48.0, 40.0, 12)}
     />
-    <path class="road" d={sketch.line_through(@points, 9.0)}/>
-    <path class="second-coat" d={sketch.line_through(@points, 17.0, seed: 1)}/>
+    <path class="road" d={first_coat(@points)}/>
+    <path class="second-coat" d={second_coat(@points)}/>
   </g>
 }
 
 pub view Hint(road: Road) {
-  <path class="hint" d={sketch.line_through(road.corners.map(it => position(road.town, it)), 9.0)}/>
+  <path class="hint" d={first_coat(road.corners.map(it => position(road.town, it)))}/>
 }
 
 // An arrow on each street that the road can take next.

@@ -49,6 +49,38 @@ test "each hint dots the way to one more booth, and hints stay in their own town
   expect tab.count(css(".hint")) == 0 and tab.is_enabled("Hint")
 }
 
+test "each town's first hint leads from its own start to a word of its own" {
+  tab = open_tab("/")
+  for (place, word) in [
+    ("Crumb Common", "LAMBS"), ("Gnome Green", "SIGH"), ("Wren's Wreck", "WRITE"),
+    ("Biscuit Bay", "GUILE"), ("Whistle Stop", "HUSTLER"), ("Mute Lane", "BAKE"),
+    ("Great Knocking", "KNOT"), ("Little Knocking", "KNEW"),
+  ] {
+    tab.click(role(:tab, place))
+    tab.click("Hint")
+    start = tab.attribute(css(".road"), "d") else panic("the road has no path")
+    expect tab.attribute(css(".hint"), "d") is some(path) and path.starts_with("{start} Q")
+    expect caption(tab) == "Psst. The blue dots lead to {word}."
+  }
+}
+
+test "every kind of booth has a sign and a label that say what it does" {
+  tab = open_tab("/")
+  tab.click("How to play")
+  for i, (label, sign, example) in [
+    ("Swaps the last P for T", "P→T", "POP → POT"),
+    ("Drops the last L", "−L", "CLAP → CAP"),
+    ("Adds Y at the end", "…+Y", "PART → PARTY"),
+    ("Adds C at the front", "C+…", "HAT → CHAT"),
+    ("Adds N after A", "A+N", "BAG → BANG"),
+  ] {
+    figure = "figure:nth-child({i + 1})"
+    expect tab.name_of(css("{figure} .booth")) == label
+    expect tab.attribute(css("{figure} .lettering"), "data-text") == sign
+    expect tab.texts(css("{figure} figcaption")) == [example]
+  }
+}
+
 test "the help shows each kind of booth, and keys don't draw behind it" {
   tab = open_tab("/")
   tab.click("How to play")

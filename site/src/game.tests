@@ -44,6 +44,14 @@ test "the page says why a road can't cross itself or go back to a booth" {
   expect caption(tab) == "The road can't use a booth twice."
 }
 
+test "the road stops at the cake, and a refused step isn't one to undo" {
+  tab = open_tab("/")
+  draw(tab, "SSEEEEN")
+  expect caption(tab) == "The road ends at the cake."
+  tab.click("Undo")
+  expect drawn_road(tab) == "0,1 0,2 0,3 1,3 2,3 3,3"
+}
+
 test "rubbing out can be undone, however often it's pressed" {
   tab = open_tab("/")
   draw(tab, "SSEEW")
@@ -60,7 +68,9 @@ test "a second finger draws nothing, and an interrupted touch keeps what it drew
   tab.finger_down(map, 88.0, 301.0)
   tab.finger_move(map, 88.0, 481.0)
   tab.finger_down(map, 294.0, 481.0, finger: 2)
+  tab.finger_move(map, 500.0, 481.0, finger: 2)
   tab.finger_up(finger: 2)
+  expect drawn_road(tab) == "0,1 0,2"
   tab.finger_move(map, 88.0, 660.0)
   tab.cancel_touch()
   expect drawn_road(tab) == "0,1 0,2 0,3"

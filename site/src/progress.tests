@@ -23,6 +23,8 @@ test "every party can be won on the page, one after another" {
   }
 
   expect not tab.is_visible("Next party") and tab.count(css(".waiting")) == 0
+  tab.reload()
+  expect tab.texts(css("h2")) == ["Little Knocking"] and tab.count(css(".waiting")) == 0
 }
 
 test "a win outlasts a reload, and a loss or a stopped parade isn't one" {

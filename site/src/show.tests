@@ -1,5 +1,7 @@
-import test_tabs { BrowserTab, becomes_true, css, open_tab, wait }
-import ./helpers { caption, corner_of, draw, drawn_road, march_to_end, to_keel, to_kit }
+import test_tabs { BrowserTab, becomes_true, css, open_tab, role, wait }
+import ./helpers {
+  caption, corner_of, draw, drawn_road, march_to_end, point_at_corner, to_keel, to_kit,
+}
 
 with test_tabs
 
@@ -50,6 +52,38 @@ test "an unfinished road can be tried, and then drawn on" {
   expect marchers_corner(tab) == "2,1"
   draw(tab, "E")
   expect marchers(tab) == "KNEE, standing" and drawn_road(tab) == "0,1 0,0 1,0 2,0 2,1 3,1"
+}
+
+test "every way of changing the road sends the last parade back to the start" {
+  tab = open_tab("/")
+  march_to_end(tab, "NE")
+  expect marchers(tab) == "KNEW, standing"
+  match each("left", "r", "ctrl+z", "pointer") {
+    "pointer" => {
+      point_at_corner(tab, 0, 0)
+      tab.pointer_down()
+    }
+    key => tab.press(key)
+  }
+
+  expect marchers(tab) == "KNEE, standing" and tab.is_visible("0 of 4 breaths")
+}
+
+test "nobody marches before there's a road" {
+  tab = open_tab("/")
+  tab.press("m")
+  expect caption(tab) == "Drag the crayon along the streets, through some booths, to the cake."
+}
+
+test "a word that comes round again is told that it earns nothing" {
+  set_time_limit(120s)
+  tab = open_tab("/")
+  tab.click("Mute")
+  tab.click(role(:tab, "Wren's Wreck"))
+  draw(tab, "NESEEEE")
+  tab.press("m")
+  expect becomes_true(9s, () => caption(tab) == "WRITE again. Only a new word earns a breath.")
+  expect tab.is_visible("2 of 6 breaths")
 }
 
 test "a booth that can't work on the word says so" {

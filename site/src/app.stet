@@ -7,6 +7,7 @@ import ./keys
 import ./progress
 import ./show
 import ./sound
+import ./speaker { BrowserSpeaker, Speaker }
 import ./views/controls { Controls }
 import ./views/finale { Finale }
 import ./views/help { Help }
@@ -15,6 +16,8 @@ import ./views/lettering { Written }
 import ./views/notebook { Notebook }
 import ./views/party_tabs { PartyTabs }
 import ./views/town_map { TownMap }
+
+with Speaker = BrowserSpeaker {}
 
 // Apart from the mute button, nothing saves or erases anything without a Blast to show for it.
 claim never uses Storage.set except [progress.record, sound.toggle]

@@ -1,13 +1,9 @@
 // The game's noises, which are all made on the spot.
-import browser
-import random
 import storage
+import ./speaker { Noise, Speaker, Sweep }
 
 live mute_setting = storage.slot("muted", false)
 pub live is_muted = @mute_setting.value
-
-// A browser allows sound only after a click or a key press, so this is made for the first noise.
-var audio: AudioContext? = none
 
 const major_scale = [0, 2, 4, 5, 7, 9, 11]
 
@@ -40,74 +36,26 @@ pub fn ahem() {
 
 pub fn mumble(word: Str) {
   hiss(1200.0, 400.0, 0.4, volume: 0.06)
-  say(word, 0.3, 1.8)
+  play(:speech(word, 0.3, 1.8))
 }
 
 pub fn blast(word: Str) {
   hiss(7000.0, 150.0, 2.6, volume: 0.45)
   tone(130.0, 30.0, 1.4)
-  say(word, 1.0, 0.6)
+  play(:speech(word, 1.0, 0.6))
   for i, pitch in [523.0, 659.0, 784.0, 1047.0] {
     tone(pitch, pitch, 0.9, delay: 1.5 + F64(i) * 0.13)
   }
 }
 
-fn speaker() -> AudioContext? {
-  if @is_muted { return none }
-  if @audio is none and window.supports("AudioContext") { @audio = AudioContext() }
-  @audio
-}
-
-// A note that slides from one frequency to another.
 fn tone(from: F64, to: F64, seconds: F64, delay: F64 = 0.0) {
-  context = speaker() else return
-  start = context.current_time + delay
-  note = OscillatorNode(context, type: :triangle)
-  slide(note.frequency, from, to, start, seconds)
-  note.connect(fade_out(context, 0.22, start, seconds))
-  note.start(start)
-  note.stop(start + seconds)
+  play(:tone(Sweep { from, to, seconds, volume: 0.22, delay }))
 }
 
-// Rushing air, through a filter that slides from one frequency to another.
 fn hiss(from: F64, to: F64, seconds: F64, volume: F64 = 0.1) {
-  context = speaker() else return
-  start = context.current_time
-  air = AudioBufferSourceNode(context, buffer: white_noise(), loop_value: true)
-  filter = BiquadFilterNode(context, type: :lowpass)
-  slide(filter.frequency, from, to, start, seconds)
-  air.connect(filter)
-  filter.connect(fade_out(context, volume, start, seconds))
-  air.start(start)
-  air.stop(start + seconds)
+  play(:hiss(Sweep { from, to, seconds, volume }))
 }
 
-fn white_noise() -> AudioBuffer {
-  var rng = random.new(1)
-  samples = List.filled_by(16_000, _ => F32(rng.float() * 2.0 - 1.0))
-  buffer = AudioBuffer(length: samples.size, sample_rate: 22_050)
-  buffer.copy_to_channel(samples, 0)
-  buffer
-}
-
-fn fade_out(context: AudioContext, volume: F64, start: F64, seconds: F64) -> GainNode {
-  fader = GainNode(context)
-  slide(fader.gain, volume, 0.002, start, seconds)
-  fader.connect(context.destination)
-  fader
-}
-
-fn slide(setting: AudioParam, from: F64, to: F64, start: F64, seconds: F64) {
-  setting.set_value_at_time(from, start)
-  setting.exponential_ramp_to_value_at_time(to, start + seconds)
-}
-
-// If the browser has a voice, the letter really is heard.
-fn say(word: Str, volume: F64, pitch: F64) {
-  if @is_muted or not window.supports("SpeechSynthesisUtterance") { return }
-  speech = SpeechSynthesisUtterance(word.lower_ascii())
-  speech.lang = "en"
-  speech.volume = volume
-  speech.pitch = pitch
-  window.speech_synthesis.speak(speech)
+fn play(noise: Noise) {
+  if not @is_muted { Speaker.play(noise) }
 }

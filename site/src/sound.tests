@@ -17,3 +17,11 @@ test "a blast shouts its word, and one that comes too early is mumbled" {
   march_to_end(open_tab("/"), directions)
   expect Speaker.sounding.filter(noise => noise is :speech(_, _, _)) == [speech]
 }
+
+test "Mute cuts off a blast that has just begun" {
+  tab = open_tab("/")
+  march_to_end(tab, to_kit)
+  expect not Speaker.sounding.is_empty()
+  tab.click("Mute")
+  expect Speaker.sounding.is_empty()
+}

@@ -19,6 +19,9 @@ import ./views/town_map { TownMap }
 
 with Speaker = BrowserSpeaker {}
 
+// Every noise goes through the function that asks whether the page is muted.
+claim never uses Speaker.play except [sound.play]
+
 // Apart from the mute button, nothing saves or erases anything without a Blast to show for it.
 claim never uses Storage.set except [progress.record, sound.toggle]
 

@@ -9,6 +9,13 @@ const major_scale = [0, 2, 4, 5, 7, 9, 11]
 
 pub fn toggle() { @mute_setting.set(not @is_muted) }
 
+// This isn't left to toggle, since another tab can mute the page too.
+task hush {
+  run while @is_muted
+
+  Speaker.hush()
+}
+
 pub fn drum(beat: Int) {
   tone(if beat % 2 == 0 { 140.0 } else { 210.0 }, 60.0, 0.12)
 }

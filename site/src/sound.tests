@@ -6,6 +6,8 @@ type FakeSpeaker { sounding: List<Noise> = [] }
 
 FakeSpeaker is Speaker {
   fn play(edit self, noise: Noise) { @sounding.push(noise) }
+
+  fn hush(edit self) { @sounding.clear() }
 }
 
 with test_tabs, Speaker = FakeSpeaker {}

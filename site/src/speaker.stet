@@ -12,6 +12,8 @@ pub type Noise =
 
 pub port Speaker {
   play(noise: Noise)
+  // Cuts off every noise so far, even one that hasn't begun.
+  hush()
 }
 
 pub data BrowserSpeaker {}
@@ -24,14 +26,34 @@ pub BrowserSpeaker is Speaker {
       :speech(word, volume, pitch) => say(word, volume, pitch)
     }
   }
+
+  fn hush(self) {
+    unplug_mixer()
+    if has_voice() { window.speech_synthesis.cancel() }
+  }
 }
 
 // A browser allows sound only after a click or a key press, so this is made for the first noise.
 var audio: AudioContext? = none
 
+// Every tone and hiss goes through this, so unplugging it cuts them all off.
+var mixer: GainNode? = none
+
 fn open_audio() -> AudioContext? {
   if @audio is none and window.supports("AudioContext") { @audio = AudioContext() }
   @audio
+}
+
+fn open_mixer(context: AudioContext) -> GainNode {
+  if @mixer is some(open) { return open }
+  node = GainNode(context)
+  node.connect(context.destination)
+  @mixer = node
+  node
+}
+
+fn unplug_mixer() {
+  if @mixer.take() is some(node) { node.disconnect() }
 }
 
 fn tone(sweep: Sweep) {
@@ -67,7 +89,7 @@ fn white_noise() -> AudioBuffer {
 fn fade_out(context: AudioContext, volume: F64, start: F64, seconds: F64) -> GainNode {
   fader = GainNode(context)
   slide(fader.gain, volume, 0.002, start, seconds)
-  fader.connect(context.destination)
+  fader.connect(open_mixer(context))
   fader
 }
 
@@ -76,9 +98,11 @@ fn slide(setting: AudioParam, from: F64, to: F64, start: F64, seconds: F64) {
   setting.exponential_ramp_to_value_at_time(to, start + seconds)
 }
 
+fn has_voice() -> Bool { window.supports("SpeechSynthesisUtterance") }
+
 // If the browser has a voice, the letter really is heard.
 fn say(word: Str, volume: F64, pitch: F64) {
-  if not window.supports("SpeechSynthesisUtterance") { return }
+  if not has_voice() { return }
   speech = SpeechSynthesisUtterance(word.lower_ascii())
   speech.lang = "en"
   speech.volume = volume

@@ -1,4 +1,4 @@
-import test_tabs { css, open_tab }
+import test_tabs { css, open_tab, role }
 import ./helpers { caption, draw, drawn_road, point_at_corner }
 
 with test_tabs
@@ -87,4 +87,14 @@ test "a key in the middle of a drag ends the drag" {
   point_at_corner(tab, 0, 3)
   tab.pointer_up()
   expect drawn_road(tab) == "0,1"
+}
+
+test "picking the crayon up by its far end rubs nothing out" {
+  tab = open_tab("/")
+  tab.click(role(:tab, "Whistle Stop"))
+  draw(tab, "SESSSEENWNN")
+  road = tab.attribute(css(".road"), "d")
+  tab.point_at(css("#map"), 478.0, 327.0)
+  tab.pointer_down()
+  expect tab.attribute(css(".road"), "d") == road
 }

@@ -1,3 +1,5 @@
+import ./art/layout { position }
+import ./art/sketch
 import ./rules/town { Corner }
 
 // With only three towns, generated moves often come back to one.
@@ -66,4 +68,39 @@ test "changing towns in the middle of a drag leaves the drag behind" {
   expect book.road == Road(parties[1].town)
   book.open_party(0)
   expect book.road == Road.following(parties[0].town, "S")
+}
+
+// Points all over the crayon, as it's drawn while it waits at the end of this road.
+fn points_on_crayon(road: Road) -> List<Point> {
+  drop = if road.town.booths.has(road.end()) { 30.0 } else { 6.0 }
+  tip = position(road.town, road.end()) + Point { y: drop }
+  var points: List<Point> = [tip]
+  for along in [20.0, 40.0, 60.0, 80.0] {
+    for across in [-9.0, 0.0, 9.0] {
+      points.push(
+        tip + sketch.on_circle(32.0 / 360.0, along) + sketch.on_circle(122.0 / 360.0, across)
+      )
+    }
+  }
+
+  points
+}
+
+test "wherever the crayon is held, it draws only as far as the hand moves" {
+  number = each(0..parties.size)
+  wanted = parties[number].winning_road()
+  var book = Sketchbook(number)
+  for next in wanted.corners[1..] {
+    street = position(wanted.town, next) - position(wanted.town, book.road.end())
+    resting = copy book
+    for hand in points_on_crayon(resting.road) {
+      book = copy resting
+      book.begin_stroke(1, hand)
+      book.move_stroke(hand + Point { x: 3.0, y: 3.0 })
+      expect book.road.corners == resting.road.corners and book.refusal is none
+      book.move_stroke(hand + street)
+      book.end_stroke()
+      expect book.road.corners == resting.road.corners + [next] and book.refusal is none
+    }
+  }
 }

@@ -15,7 +15,7 @@ pub live party_number = @book.party_number
 pub live party = parties[@party_number]
 pub live route = @book.road
 pub live refusal = @book.refusal
-pub live crayon_at = @book.stroke?.at
+pub live crayon_at = @book.stroke?.tip
 pub live can_undo = @book.can_undo()
 pub live hint: Road? = if @hints_given > 0 { @party.hint(@hints_given) } else { none }
 pub live can_hint = @hint?.end() != @party.town.cake

@@ -1,5 +1,6 @@
 // Every road that the page holds. They share one record with the open party's number, so that no
 // handler can put a road in the wrong town.
+import ./art/crayon
 import ./art/sketch { Point }
 import ./art/tracing
 import ./rules/parties { parties }
@@ -9,7 +10,12 @@ import ./rules/town { Heading }
 const max_undo_steps = 100
 
 // A drag that's under way. It keeps the road as it was, so that Undo takes back the whole drag.
-pub data Stroke { pointer: Int, at: Point, before: Road }
+pub data Stroke {
+  pointer: Int,
+  tip: Point,
+  grip: Point,  // How far the pointer is from the crayon's tip.
+  before: Road,
+}
 
 pub type Sketchbook {
   pub readonly party_number: Int,
@@ -43,18 +49,21 @@ pub fn Sketchbook.open_party(edit self, number: Int) {
   @road = @roads_elsewhere.swap_remove(number) else Road(parties[number].town)
 }
 
+// A press on the crayon picks it up where it lies. Any other press puts its tip there.
 pub fn Sketchbook.begin_stroke(edit self, pointer: Int, at: Point) {
   @settle()
-  @stroke = Stroke { pointer, at, before: @road }
-  @refusal = tracing.press(edit @road, at)
+  tip = if crayon.is_under(@road, at) { crayon.resting_tip(@road) } else { at }
+  @stroke = Stroke { pointer, tip, grip: at - tip, before: @road }
+  @refusal = tracing.press(edit @road, tip)
 }
 
 pub fn Sketchbook.move_stroke(edit self, to: Point) {
   held = @stroke else return
   end = @road.end()
-  refused = tracing.drag(edit @road, held.at, to)
+  tip = to - held.grip
+  refused = tracing.drag(edit @road, held.tip, tip)
   if refused is not none or @road.end() != end { @refusal = refused }
-  @stroke = Stroke { ..held, at: to }
+  @stroke = Stroke { ..held, tip }
 }
 
 pub fn Sketchbook.end_stroke(edit self) {

@@ -1,4 +1,5 @@
 // The road, and the crayon that draws it.
+import ../art/crayon
 import ../art/layout { position }
 import ../art/sketch { Point }
 import ../rules/road { Road }
@@ -42,8 +43,8 @@ pub view Openings(road: Road) {
 
 pub view WaxCrayon(at: Point, is_held: Bool) {
   <g class="crayon" class.held={is_held} style.translate="{at.x}px {at.y}px" aria-hidden="true">
-    <g transform="rotate(32)">
-      <path class="wax" d="M0 -2 L19 -9 H80 V9 H19 L0 2 Z"/>
+    <g transform="rotate({crayon.tilt_degrees})">
+      <path class="wax" d="M0 -2 L19 -9 H{crayon.length} V9 H19 L0 2 Z"/>
       <path class="wrapper" d="M27 -9 H72 V9 H27 Z M34 -9 V9 M65 -9 V9"/>
     </g>
   </g>

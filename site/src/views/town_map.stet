@@ -1,4 +1,5 @@
 // The town, seen from above, where the road is drawn.
+import ../art/crayon
 import ../art/layout { position }
 import ../art/lineup { Lineup }
 import ../art/sketch { Point }
@@ -16,10 +17,6 @@ fn point_of(event: PointerEvent) -> Point {
 }
 
 live town = game.party.town
-
-// The crayon waits at the end of the road, but keeps off a booth's sign.
-live crayon_rest = position(@town, game.route.end())
-  + Point { y: if @town.booths.has(game.route.end()) { 30.0 } else { 6.0 } }
 
 pub view TownMap() {
   <svg
@@ -51,7 +48,7 @@ pub view TownMap() {
     <Procession/>
     if show.act == :drawing {
       <Openings road={game.route}/>
-      <WaxCrayon at={game.crayon_at else @crayon_rest} is_held={game.crayon_at is not none}/>
+      <WaxCrayon at={game.crayon_at else crayon.resting_tip(game.route)} is_held={game.crayon_at is not none}/>
     }
   </svg>
 }

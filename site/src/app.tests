@@ -102,7 +102,7 @@ test "muting outlasts a reload" {
 
 test "the picture and the March button fit on a laptop's screen, and on a phone's" {
   set_time_limit(120s)
-  (width, height) = each((1280, 720), (375, 780))
+  (width, height) = each((1280, 720), (1366, 650), (375, 780))
   tab = open_tab("/")
   tab.resize(width, height)
   tab.click(role(:tab, "Great Knocking"))

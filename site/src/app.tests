@@ -1,5 +1,6 @@
 import test_tabs { css, open_tab, role }
 import ./helpers { caption, corner_of, draw, drawn_road }
+import ./rules/parties { parties }
 
 with test_tabs
 
@@ -110,6 +111,19 @@ test "the picture and the March button fit on a laptop's screen, and on a phone'
   march = tab.bounding_box("March!")
   expect not tab.overflows_horizontally(css("html"))
   expect tab.bounding_box(css("h1")).y >= 0.0 and march.y + march.height <= F64(height)
+}
+
+test "in every town, the buttons stay right under the picture as the notebook fills" {
+  set_time_limit(120s)
+  (width, height) = each((960, 600), (1366, 650), (1920, 1080), (375, 780))
+  tab = open_tab("/")
+  tab.resize(width, height)
+  for party in parties {
+    tab.click(role(:tab, party.place))
+    draw(tab, party.solution)
+    (picture, controls) = (tab.bounding_box(css("#stage")), tab.bounding_box(css(".controls")))
+    expect controls.y.is_near(picture.y + picture.height + 12.0, 1.0)
+  }
 }
 
 test "random play never breaks the page" {

@@ -95,7 +95,8 @@ h1 .red { font-size: 1.8em; --lettering-weight: 11; }
 
 .party {
   display: grid;
-  grid-template: "stage invitation" auto "stage trail" 1fr "controls trail" auto / minmax(0, 1fr) 19.75rem;
+  /* A long notebook stretches only the last row, so that it can't push the buttons down. */
+  grid-template: "stage invitation" auto "stage trail" auto "controls trail" 1fr / minmax(0, 1fr) 19.75rem;
   gap: 0.75rem 1.25rem;
   margin: 0;
   padding: 0;

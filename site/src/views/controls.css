@@ -1,5 +1,6 @@
 .controls {
   grid-area: controls;
+  align-self: start;
   display: flex;
   flex-wrap: wrap;
   align-items: center;

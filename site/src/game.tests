@@ -98,3 +98,10 @@ test "picking the crayon up by its far end rubs nothing out" {
   tab.pointer_down()
   expect tab.attribute(css(".road"), "d") == road
 }
+
+test "a road outlasts a reload" {
+  tab = open_tab("/")
+  draw(tab, "NEE")
+  tab.reload()
+  expect drawn_road(tab) == "0,1 0,0 1,0 2,0"
+}

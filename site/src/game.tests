@@ -1,7 +1,11 @@
-import test_tabs { css, open_tab, role }
+import test_tabs { BrowserTab, css, open_tab, role }
 import ./helpers { caption, draw, drawn_road, point_at_corner }
 
 with test_tabs
+
+fn road_path(tab: BrowserTab) -> Text {
+  tab.attribute(css(".road"), "d") else panic("the road has no path")
+}
 
 test "a quick drag takes in every corner that it passes, and going back rubs them out" {
   tab = open_tab("/")
@@ -93,10 +97,10 @@ test "picking the crayon up by its far end rubs nothing out" {
   tab = open_tab("/")
   tab.click(role(:tab, "Whistle Stop"))
   draw(tab, "SESSSEENWNN")
-  road = tab.attribute(css(".road"), "d")
+  road = road_path(tab)
   tab.point_at(css("#map"), 478.0, 327.0)
   tab.pointer_down()
-  expect tab.attribute(css(".road"), "d") == road
+  expect road_path(tab) == road
 }
 
 test "a road outlasts a reload" {
@@ -104,4 +108,47 @@ test "a road outlasts a reload" {
   draw(tab, "NEE")
   tab.reload()
   expect drawn_road(tab) == "0,1 0,0 1,0 2,0"
+}
+
+// With only three towns, generated moves often come back to one.
+type TownNumber = Int where 0 <= it < 3
+type Move = east | south | west | rub_out | take_back | open_party(TownNumber) | reload
+
+test "a town's road is always as it was left, whatever has happened since" (moves: [Move; 16]) {
+  set_time_limit(120s)
+  tab = open_tab("/")
+  var open = 0, left = Map<Int, Text>()
+  for move in moves[..] + [Move.reload, Move.open_party(1), Move.open_party(2)] {
+    match move {
+      :east => draw(tab, "E")
+      :south => draw(tab, "S")
+      :west => draw(tab, "W")
+      :rub_out => tab.press("r")
+      :take_back => tab.press("ctrl+z")
+      :open_party(number) => {
+        tab.click(role(:tab, parties[number].place))
+        open = number
+      }
+      :reload => {
+        tab.reload()
+        open = 0
+      }
+    }
+
+    if move is :open_party(_) | :reload and left.get(open) is some(road) {
+      expect road_path(tab) == road
+    }
+
+    left[open] = road_path(tab)
+  }
+}
+
+test "a road outlasts a reload even while the crayon is held" {
+  (column, road) = each((0, "0,1 0,0"), (2, "0,1 0,0 1,0 2,0"))
+  tab = open_tab("/")
+  point_at_corner(tab, 0, 0)
+  tab.pointer_down()
+  if column > 0 { point_at_corner(tab, column, 0) }
+  tab.reload()
+  expect drawn_road(tab) == road
 }

@@ -5,6 +5,7 @@ import widgets/tooltips
 import ./game
 import ./keys
 import ./progress
+import ./saved_roads
 import ./show
 import ./sound
 import ./speaker { BrowserSpeaker, Speaker }
@@ -22,8 +23,8 @@ with Speaker = BrowserSpeaker {}
 // Every noise goes through the function that asks whether the page is muted.
 claim never uses Speaker.play except [sound.play]
 
-// Apart from the mute button, nothing saves or erases anything without a Blast to show for it.
-claim never uses Storage.set except [progress.record, sound.toggle]
+// Apart from the roads and the mute button, nothing is saved or erased without a Blast to show.
+claim never uses Storage.set except [progress.record, saved_roads.save, sound.toggle]
 
 view Page() {
   <main on.keydown={keys.press(event)}>

@@ -5,10 +5,11 @@ import ./progress
 import ./rules/parties { parties }
 import ./rules/road { Road }
 import ./rules/town { Heading }
+import ./saved_roads
 import ./show
 import ./sketchbook { Sketchbook }
 
-var book = Sketchbook(progress.first_waiting else 0)
+var book = open_book(progress.first_waiting else 0)
 var hints_given = 0
 
 pub live party_number = @book.party_number
@@ -20,22 +21,33 @@ pub live can_undo = @book.can_undo()
 pub live hint: Road? = if @hints_given > 0 { @party.hint(@hints_given) } else { none }
 pub live can_hint = @hint?.end() != @party.town.cake
 
+fn open_book(number: Int) -> Sketchbook {
+  Sketchbook(number, saved: saved_roads.directions(number))
+}
+
+// A road is saved only as it changes, so a tab that just looks can't replace another's drawing.
+fn change_road(change: fn(edit Sketchbook)) {
+  before = copy @book.road.corners
+  change(edit @book)
+  if @book.road.corners != before { saved_roads.save(@book) }
+}
+
 pub fn open_party(number: Int) {
   if number == @party_number { return }
   show.close()
   @hints_given = 0
-  @book.open_party(number)
+  @book.open_party(number, saved: saved_roads.directions(number))
 }
 
 pub fn begin_stroke(pointer: Int, at: Point) {
   // A second finger doesn't take the crayon from the first.
   if @book.stroke is some(held) and held.pointer != pointer { return }
   show.close()
-  @book.begin_stroke(pointer, at)
+  change_road(it => it.begin_stroke(pointer, at))
 }
 
 pub fn move_stroke(pointer: Int, to: Point) {
-  if @book.stroke?.pointer == pointer { @book.move_stroke(to) }
+  if @book.stroke?.pointer == pointer { change_road(it => it.move_stroke(to)) }
 }
 
 pub fn end_stroke(pointer: Int) {
@@ -50,12 +62,12 @@ pub fn settle() {
 
 pub fn step(heading: Heading) {
   show.close()
-  @book.step(heading)
+  change_road(it => it.step(heading))
 }
 
 pub fn rub_out() {
   show.close()
-  @book.rub_out()
+  change_road(it => it.rub_out())
 }
 
 pub fn give_hint() {
@@ -65,5 +77,5 @@ pub fn give_hint() {
 
 pub fn take_back() {
   show.close()
-  @book.take_back()
+  change_road(it => it.take_back())
 }

@@ -1,3 +1,4 @@
+import random
 import test_tabs { BrowserTab, css, open_tab, role }
 import ./helpers { caption, draw, drawn_road, point_at_corner }
 
@@ -110,15 +111,21 @@ test "a road outlasts a reload" {
   expect drawn_road(tab) == "0,1 0,0 1,0 2,0"
 }
 
-// With only three towns, generated moves often come back to one.
-type TownNumber = Int where 0 <= it < 3
-type Move = east | south | west | rub_out | take_back | open_party(TownNumber) | reload
+type Move = east | south | west | rub_out | take_back | open_party(Int) | reload
 
-test "a town's road is always as it was left, whatever has happened since" (moves: [Move; 16]) {
+// With only three towns, random moves often come back to one.
+const moves: List<Move> = [
+  :east, :east, :south, :south, :west, :rub_out, :take_back, :reload,
+  :open_party(0), :open_party(1), :open_party(2),
+]
+
+test "a town's road is always as it was left, whatever has happened since" {
   set_time_limit(120s)
   tab = open_tab("/")
   var open = 0, left = Map<Int, Text>()
-  for move in moves[..] + [Move.reload, Move.open_party(1), Move.open_party(2)] {
+  var rng = random.new(each(1, 2, 3))
+  for _ in 0..120 {
+    move = moves[rng.below(moves.size)]
     match move {
       :east => draw(tab, "E")
       :south => draw(tab, "S")

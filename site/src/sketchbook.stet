@@ -34,19 +34,25 @@ spec fn belongs_to(road: Road, party_number: Int) -> Bool {
   0 <= party_number < parties.size and identical(road.town, parties[party_number].town)
 }
 
-pub fn Sketchbook.new(party_number: Int) -> Sketchbook {
-  Sketchbook { party_number, road: Road(parties[party_number].town) }
+pub fn Sketchbook.new(party_number: Int, saved: Str = "") -> Sketchbook {
+  Sketchbook { party_number, road: redraw(party_number, saved) }
 }
 
-// Each town keeps its road while another is open.
-pub fn Sketchbook.open_party(edit self, number: Int) {
+// Saved directions may not fit, if the town has changed since or they were edited by hand.
+fn redraw(party_number: Int, saved: Str) -> Road {
+  town = parties[party_number].town
+  Road.following(town, saved) else Road(town)
+}
+
+// Each town keeps its road while another is open. The saved directions are for its first visit.
+pub fn Sketchbook.open_party(edit self, number: Int, saved: Str = "") {
   claim @party_number == number
 
   @settle()
   @earlier_roads.clear()
   @roads_elsewhere[@party_number] = @road
   @party_number = number
-  @road = @roads_elsewhere.swap_remove(number) else Road(parties[number].town)
+  @road = @roads_elsewhere.swap_remove(number) else redraw(number, saved)
 }
 
 // A press on the crayon picks it up where it lies. Any other press puts its tip there.

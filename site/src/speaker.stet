@@ -12,6 +12,7 @@ pub type Noise =
 
 pub port Speaker {
   play(noise: Noise)
+
   // Cuts off every noise so far, even one that hasn't begun.
   hush()
 }

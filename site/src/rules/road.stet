@@ -113,6 +113,18 @@ pub fn Road.following(town: Town, directions: Str) -> Road? {
   road
 }
 
+// The compass directions that Road.following would turn back into this road.
+pub fn Road.directions(self) -> Text {
+  var initials = ""
+  for i in 1..@corners.size {
+    heading = Heading.all.first_where(it => @corners[i - 1].toward(it) == @corners[i])
+      else panic("a road has jumped")
+    initials.add(heading.name[..1])
+  }
+
+  initials.upper_ascii()
+}
+
 // Seen as lines on the map, two stretches of a road never touch, unless one follows the other.
 pub proof fn never_crosses_itself(road: Road, earlier: Size, later: Size) {
   require earlier + 1 < later and later + 1 < road.corners.size

@@ -42,3 +42,11 @@ test "booths are visited in the road's order" {
   expect road_along("SEENW").visits()
     == [Visit { distance: 3, booth: :drop('N') }, Visit { distance: 5, booth: :swap('E', 'W') }]
 }
+
+test "any road can be drawn again from its directions" (headings: List<Heading>) {
+  var road = Road(village)
+  for heading in headings { _ = road.extend(road.end().toward(heading)) }
+  expect Road.following(village, road.directions()) == road
+}
+
+expect road_along("SEENW").directions() == "SEENW"

@@ -48,7 +48,10 @@ pub view TownMap() {
     <Procession/>
     if show.act == :drawing {
       <Openings road={game.route}/>
-      <WaxCrayon at={game.crayon_at else crayon.resting_tip(game.route)} is_held={game.crayon_at is not none}/>
+      <WaxCrayon
+        at={game.crayon_at else crayon.resting_tip(game.route)}
+        is_held={game.crayon_at is not none}
+      />
     }
   </svg>
 }

@@ -1,0 +1,20 @@
+// The road that was last drawn in each town, as compass directions. It's kept in the browser.
+import json { Json }
+import storage
+import ./rules/parties { parties }
+import ./sketchbook { Sketchbook }
+
+data Roads { by_place: Map<Text, Text> = Map() }
+Roads is Json
+
+live saved = storage.slot("roads", Roads {})
+
+pub fn directions(party_number: Int) -> Text {
+  @saved.value.by_place.get(parties[party_number].place) else ""
+}
+
+// This saves only the open town's road, since another tab may have drawn in the others.
+pub fn save(book: Sketchbook) {
+  (place, drawn) = (parties[book.party_number].place, book.road.directions())
+  @saved.change(it => it.by_place[place] = drawn)
+}

@@ -34,6 +34,14 @@ spec fn belongs_to(road: Road, party_number: Int) -> Bool {
   0 <= party_number < parties.size and identical(road.town, parties[party_number].town)
 }
 
+spec fn holds(book: Sketchbook, party_number: Int, road: Road) -> Bool {
+  if party_number == book.party_number {
+    identical(book.road, road)
+  } else {
+    book.roads_elsewhere.get(party_number) is some(kept) and identical(kept, road)
+  }
+}
+
 pub fn Sketchbook.new(party_number: Int, saved: Str = "") -> Sketchbook {
   Sketchbook { party_number, road: redraw(party_number, saved) }
 }
@@ -47,6 +55,10 @@ fn redraw(party_number: Int, saved: Str) -> Road {
 // Each town keeps its road while another is open. The saved directions are for its first visit.
 pub fn Sketchbook.open_party(edit self, number: Int, saved: Str = "") {
   claim @party_number == number
+  claim holds(self, old @party_number, old @road)
+  claim every other, road in old @roads_elsewhere {
+    other == old @party_number or holds(self, other, road)
+  }
 
   @settle()
   @earlier_roads.clear()

@@ -1,4 +1,5 @@
 // The parties, in the order that they're played. town.stet says how to read a plan.
+import ./dictionary
 import ./parade { Birthday }
 import ./road { Road }
 import ./town { Town }
@@ -31,6 +32,13 @@ claim can_every_town_be_won
 fn is_solved(party: Party) -> Bool {
   parade.march(party.birthday, party.winning_road()).ending == :blast
 }
+
+// No booth makes a party's first word, so the parade never looks it up.
+const does_every_party_start_silent: Bool = parties.all(party => {
+  dictionary.voice_in(party.birthday.host, party.birthday.first_word) == :silent
+})
+
+claim does_every_party_start_silent
 
 pub fn Party.winning_road(self) -> Road {
   claim identical(result.town, @town)

@@ -35,7 +35,7 @@ const known_nonsense = """
   WRET WRETE WRETES WRETHE WRETHES WRETS WRISTE WRISTES WRISTHE WRISTHES WRITHS WROT WROTES WROTHE
   """
 
-test "whatever a road can spell is in the dictionary, or is known to be nonsense" {
+test "whatever a parade can reach is in the dictionary, or is known to be nonsense" {
   set_time_limit(120s)
   var accepted = Set<Text>(), refused = Set<Text>()
   for party in parties {

@@ -10,6 +10,7 @@ pub data Party {
   birthday: Birthday,
   town: Town,
   solution: Text,    // The compass directions of a route that blows out the candles.
+  star_route: Text,  // Those of a route that earns the star.
   most_breath: Int,  // No route in the town makes a bigger blast than this.
 }
 
@@ -32,6 +33,22 @@ claim can_every_town_be_won
 fn is_solved(party: Party) -> Bool {
   parade.march(party.birthday, party.winning_road()).ending == :blast
 }
+
+const can_every_star_be_earned: Bool = parties.all(earns_its_star)
+
+claim can_every_star_be_earned
+
+fn earns_its_star(party: Party) -> Bool {
+  road = Road.following(party.town, party.star_route) else return false
+  marched = parade.march(party.birthday, road)
+  marched.ending == :blast and marched.breath == party.most_breath
+}
+
+// Wins and roads are saved by place, so two parties in one place would share theirs.
+const has_every_party_its_own_place: Bool =
+  parties.all(party => { parties.count(other => other.place == party.place) == 1 })
+
+claim has_every_party_its_own_place
 
 // No booth makes a party's first word, so the parade never looks it up.
 const does_every_party_start_silent: Bool = parties.all(party => {
@@ -77,6 +94,7 @@ const little_knocking = Party {
      .  ===  .  ===  -N ===  .  ===  #
     """),
   solution: "NEEEESSWWSEE",
+  star_route: "NEEEESSWWSEE",
   most_breath: 4,
 }
 
@@ -94,6 +112,7 @@ const crumb_common = Party {
      .  === L>J ===  .  === A>I ===  .  ===  +O
     """),
   solution: "EESSSENNNEESWSSEN",
+  star_route: "SSSENNNESSSENNNEESWSSEN",
   most_breath: 7,
 }
 
@@ -111,6 +130,7 @@ const gnome_green = Party {
     L>N ===  .  ===  .  ===  -T ===  .  === N>H
     """),
   solution: "SENESSWSEEEENWNNES",
+  star_route: "SENEESSWWWSEEEEENWNNES",
   most_breath: 7,
 }
 
@@ -130,6 +150,7 @@ const wrens_wreck = Party {
      .  ===  .  ===  .       .  ===  .  ===  -R
     """),
   solution: "NEESENNEESSWSWSEEN",
+  star_route: "NESSWSEENNENWNEEESSWSWSEEN",
   most_breath: 8,
 }
 
@@ -149,6 +170,7 @@ const biscuit_bay = Party {
      @  ===  .  ===  .  === D>L ===  .  === G>Q
     """),
   solution: "EENNENWWWNEEEEESSWSSEN",
+  star_route: "NNESSEENWNENWWWNEEEEESSWSSEN",
   most_breath: 8,
 }
 
@@ -168,6 +190,7 @@ const whistle_stop = Party {
      -S ===  .  === B>R ===  .  ===  .  ===  -L
     """),
   solution: "SESSSEENWNNNEESSSSENNNN",
+  star_route: "SEESWSWSEEENNNESSSENNNN",
   most_breath: 8,
 }
 
@@ -187,6 +210,7 @@ const mute_lane = Party {
     C>B ===  .  ===  .  === S>C ===  .  ===  .  ===  #
     """),
   solution: "SEENNWWNNEEEESSWSSEEE",
+  star_route: "SEENNWWNNEEEEEESWWSEESWWWSEEE",
   most_breath: 9,
 }
 
@@ -206,5 +230,6 @@ const great_knocking = Party {
      .  ===  +D ===  .  === D>S ===  .  ===  .  === S>L
     """),
   solution: "SSEENEENESSSWNWSWWWSEEEEEENNNN",
+  star_route: "ESWSEENNEEESSSWNWSWWWSEEEEEENNNN",
   most_breath: 11,
 }

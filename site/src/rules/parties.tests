@@ -1,4 +1,5 @@
 import ./dictionary
+import ./nonsense
 import ./parade { Parade }
 import ./town { Heading }
 
@@ -22,19 +23,6 @@ fn every_parade(party: Party) -> List<Parade> {
   found
 }
 
-// These have been read through, and none is an ordinary English word. A few, such as WITE and SUGH,
-// are old or dialect words, which the game doesn't take. If a town changes, read the new ones too.
-const known_nonsense = """
-  BAFE BAME BIFE BIME BUDTLE BUDTLED BUIDE BUIDES BUILDD BUILE BUILTS BUISE BUISES BUSTE BUSTES
-  BUSTLEDD BUSTLEDR BUSTLEH BUSTLERD BUSTLESD CALE CIKE CIME CJAMB CJAMBS CLAMB CLAMBS FAFE GUIDD
-  GUIE GUILL GUISD GUITE HUDTLE HUDTLED HUGHT HUSTE HUSTED HUSTES HUSTLEDD HUSTLESD HUTLE HUTLED
-  JIMB JIMBS KEE KEW KNEOL KNET KNEWD KNEWL KNEWN KNIB KNITL KNITN KNIW KNIWS KNOTD KNOTL KNOTN
-  KNOWD KNOWL KNOWND KOT KOTS KOW KOWS LAFE LIGET LIGH LIMBSO LUGHT NIGE NIGET NIGN NUGH NUGHT QUIDE
-  QUILD QUILE QUISE RUDTLED RUSTE RUSTER RUSTES RUSTLEDD RUSTLEDR RUSTLEH RUSTLERD RUSTLESD RUTLE
-  RUTLED RUTLER SIGET SIGNT SIME SUGH SUGHT SUSTLE SUSTLED TAFE TIFE WHOTE WITE WITES WOTE WRESTH
-  WRET WRETE WRETES WRETHE WRETHES WRETS WRISTE WRISTES WRISTHE WRISTHES WRITHS WROT WROTES WROTHE
-  """
-
 test "whatever a parade can reach is in the dictionary, or is known to be nonsense" {
   set_time_limit(120s)
   var accepted = Set<Text>(), refused = Set<Text>()
@@ -45,7 +33,7 @@ test "whatever a parade can reach is in the dictionary, or is known to be nonsen
     }
   }
 
-  expect refused == Set.of(known_nonsense.words().list().map(word => "{word}"))
+  expect refused == nonsense.spellings
   expect accepted == Set.of(dictionary.entries.map(entry => entry.spelling))
 }
 

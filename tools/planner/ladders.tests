@@ -1,0 +1,19 @@
+test booths_between {
+  "KNEE", "KNEW"  => [:swap('E', 'W')]
+  "KNIT", "KIT"   => [:drop('N')]
+  "LIMB", "CLIMB" => [:add_first('C')]
+  "LIMB", "LIMBO" => [:add_last('O'), :add_after('B', 'O')]
+  "KNEE", "KNOT"  => []
+  "KNEE", "KNEE"  => []
+}
+
+test "a climb takes its breaths, and ends with a word that's heard" (seed: u8) {
+  var rng = random.new(seed)
+  climb = Ladders(:b).climb(edit rng, "LAMB", 1, built: [:swap('A', 'I')], spare: 1)
+  expect climb?.words == ["LAMB", "LIMB", "LIMBO"] and climb?.new_booths.size == 1
+}
+
+test "there's no climb if it would take too many new booths" {
+  var rng = random.new(1)
+  expect Ladders(:b).climb(edit rng, "LAMB", 1, built: [], spare: 1) is none
+}

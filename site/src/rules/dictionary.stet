@@ -61,12 +61,25 @@ fn is_spelled_silent(host: Host, spelling: Str) -> Bool {
   match host {
     :k => spelling.starts_with("KN")
     :b => spelling.trim_suffix("S").ends_with("MB")
-    :g => spelling.ends_with("GN") or spelling.contains("GH")
+    :g => spelling.trim_suffix("S").ends_with("GN") or spelling.contains("GH")
     :w => spelling.starts_with("WR")
-    :u => spelling.starts_with("GUI") or spelling.starts_with("BUI")
+    :u => spelling.starts_with("GUI") or spelling.starts_with("BUI") or spelling.contains("GUE")
     :t => spelling.contains("STL")
     // A word's only vowel has to be heard, as in ME. CAFE came from French.
-    :e => spelling.ends_with("E") and has_vowel_besides_e(spelling) and spelling != "CAFE"
+    :e => has_quiet_ending(spelling)
+      and has_vowel_besides_e(spelling)
+      and not spelling.starts_with("CAFE")
+  }
+}
+
+// ES is a syllable after a hiss, as in RACES and CAGES, and ED is one after a D or a T, as in
+// FADED.
+fn has_quiet_ending(spelling: Str) -> Bool {
+  match spelling.char_list() {
+    [.., 'E'] => true
+    [.., before, 'E', 'S'] => before is not 'C' | 'G' | 'S' | 'X' | 'Z'
+    [.., before, 'E', 'D'] => before is not 'D' | 'T'
+    else => false
   }
 }
 

@@ -32,7 +32,7 @@ fn accepted_marks(host: Host, spelling: Str, said: Str) -> List<Voice> {
   Voice.all.filter(voice => is_marked_right(Entry { host, spelling, said, voice }))
 }
 
-// These words aren't in the game, but a new town could bring them in.
+// Not all of these words are in the game, but a new town could bring them in.
 test accepted_marks {
   :e, "ME", "mee"           => [:heard]
   :e, "SHE", "shee"         => [:heard]
@@ -42,6 +42,18 @@ test accepted_marks {
   :g, "FIGHT", "fite"       => [:silent]
   :b, "THUMB", "thum"       => [:silent]
   :t, "CASTLE", "kass-ul"   => [:silent]
+  :e, "CAKES", "kayks"      => [:silent]
+  :e, "CAGES", "kay-jiz"    => [:heard]
+  :e, "CAFES", "ka-fayz"    => [:heard]
+  :e, "BAKED", "baykt"      => [:silent]
+  :e, "FADED", "fay-did"    => [:heard]
+  :e, "DUE", "dyoo"         => [:silent]
+  :g, "SIGNS", "sinez"      => [:silent]
+  :g, "OUGHT", "awt"        => [:silent]
+  :u, "VAGUE", "vayg"       => [:silent]
+  :u, "VALUE", "val-yoo"    => [:heard]
+  :w, "WRECK", "rek"        => [:silent]
+  :w, "WAIT", "wayt"        => [:heard]
 }
 
 test "a word that breaks a rule of spelling gets no mark, until the rule has been mended" {

@@ -4,23 +4,29 @@ import ./words { Voice }
 // The sounds that a letter can make, as words.stet writes them.
 fn sounds_of(letter: Char) -> List<Text> {
   match letter {
-    'A' => ["a", "ah", "ay"]
-    'E' => ["e", "ee", "ay", "i", "uh", "yoo"]
+    'A' => ["a", "ah", "ay", "u"]
+    'E' => ["e", "ee", "ay", "i", "uh"]
     'I' => ["i", "y"]
-    'O' => ["o", "oh", "oo", "u"]
+    'O' => ["o", "oh", "oo", "u", "aw", "ow"]
     'U' => ["u", "oo", "yoo", "w"]
     'C' => ["k", "s"]
+    'D' => ["d", "t"]
     'G' => ["g", "j", "f"]
     'L' => ["l", "ul"]
     'Q' => ["k"]
     'S' => ["s", "ss", "z"]
+    'W' => ["w", "yoo"]
     'X' => ["ks"]
+    'Y' => ["y", "ee"]
     else => ["{letter}".lower_ascii()]
   }
 }
 
-// These often only color the sound before them, as in KNEE, WHIT and KNOW.
-fn can_blend_in(letter: Char) -> Bool { letter is 'E' | 'H' | 'W' }
+// E, H and W often only color the sound before them, as in KNEE, WHIT and KNOW. Other letters do
+// that only in a pair, as in WAIT.
+fn can_blend_in(before: Char, letter: Char) -> Bool {
+  letter is 'E' | 'H' | 'W' or "{before}{letter}" is "AI" | "CK" | "EA" | "EI" | "OU"
+}
 
 // A letter is silent if the others account for the whole pronunciation, and heard if it takes one
 // of the letter's own sounds as well. Returns none if neither reading fits, or if both do.
@@ -34,14 +40,15 @@ pub fn voice_of(letter: Char, spelling: Str, said: Str) -> Voice? {
 fn can_be_read(spelling: Str, said: Str, judged: Char, voice: Voice) -> Bool {
   // For each way to read the letters so far, this has what's left of the pronunciation.
   var rests: List<Text> = [said]
-  for at, letter in spelling.char_list() {
+  letters = spelling.char_list()
+  for at, letter in letters {
     if letter == judged and voice == :silent { continue }
     var sounds = sounds_of(letter)
 
     // A spare e marks a long vowel, as in "lite". It could hide an E that's heard, so a word that's
     // judged for its E has to do without, as in "lyk".
     if judged != 'E' { sounds += sounds.map(sound => "{sound}e") }
-    if at > 0 and letter != judged and can_blend_in(letter) { sounds.push("") }
+    if at > 0 and letter != judged and can_blend_in(letters[at - 1], letter) { sounds.push("") }
     rests = rests.flat_map(rest => after_any(sounds, rest))
   }
 

@@ -1,6 +1,6 @@
 import test_tabs { css, open_tab, role }
 import ./helpers { caption, corner_of, draw, drawn_road }
-import ./rules/parties { parties }
+import ./rules/parties { eight_towns }
 
 with test_tabs
 
@@ -118,7 +118,7 @@ test "in every town, the buttons stay right under the picture as the notebook fi
   (width, height) = each((960, 600), (1366, 650), (1920, 1080), (375, 780))
   tab = open_tab("/")
   tab.resize(width, height)
-  for party in parties {
+  for party in eight_towns {
     tab.click(role(:tab, party.place))
     draw(tab, party.solution)
     (picture, controls) = (tab.bounding_box(css("#stage")), tab.bounding_box(css(".controls")))

@@ -1,7 +1,7 @@
 // Which parties have been won, and with how much breath. It's kept in the browser.
 import storage
 import ./rules/blasts { Blast, Blasts }
-import ./rules/parties { Party, parties }
+import ./rules/parties { Party, eight_towns }
 
 live saved = storage.slot("blasts", Blasts())
 
@@ -12,6 +12,6 @@ pub fn standing(party: Party) -> Standing {
   if breath >= party.most_breath { :starred } else { :won }
 }
 
-pub live first_waiting = parties.find_where(party => standing(party) == :waiting)
+pub live first_waiting = eight_towns.find_where(party => standing(party) == :waiting)
 
 pub fn record(blast: Blast) { @saved.change(it => it.add(blast)) }

@@ -1,3 +1,5 @@
+import ./nonsense
+
 test "the K is silent from KNEE to KNIT, and heard in KIT" {
   expect voice_in(:k, each("KNEE", "KNEW", "KNOW", "KNOT", "KNIT")) == :silent
   expect voice_in(:k, "KIT") == :heard
@@ -74,4 +76,8 @@ test "no word is accepted if its pronunciation is missing, has lost its start or
       expect accepted_marks(entry.host, entry.spelling, said) == []
     }
   }
+}
+
+test "no spelling is both a word and nonsense, even at different letters' parties" {
+  expect entries.filter(entry => nonsense.spellings.has(entry.spelling)) == []
 }

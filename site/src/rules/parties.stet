@@ -2,6 +2,7 @@
 import ./dictionary
 import ./parade { Birthday }
 import ./road { Road }
+import ./surprises/small { small }
 import ./town { Town }
 
 pub data Party {
@@ -14,7 +15,13 @@ pub data Party {
   most_breath: Int,  // No route in the town makes a bigger blast than this.
 }
 
-pub const parties: List<Party> = [
+pub const parties: List<Party> = eight_towns + surprises
+
+// Saves go by place, and players go by number, so these keep their names and their order.
+pub const surprises: List<Party> = small
+
+// Each of these has a flag of its own.
+pub const eight_towns: List<Party> = [
   little_knocking,
   crumb_common,
   gnome_green,

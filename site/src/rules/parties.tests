@@ -29,6 +29,7 @@ test "whatever a parade can reach is in the dictionary, or is known to be nonsen
   for party in parties {
     accepted.add(party.birthday.first_word)
     for stop in every_parade(party).flat_map(marched => marched.stops) {
+      expect stop.word.count("{party.birthday.host.letter}") == 1
       if stop.effect == :nonsense { refused.add(stop.word) } else { accepted.add(stop.word) }
     }
   }
@@ -77,4 +78,71 @@ test "no street leads off the map" {
   for corner in town.streets.flat_map(((from, to)) => [from, to]) {
     expect 0 <= corner.column < town.columns and 0 <= corner.row < town.rows
   }
+}
+
+test "an invitation says that Hugh counts just where the marchers can reach him" {
+  set_time_limit(120s)
+  for party in parties.filter(party => party.birthday.host == :g) {
+    is_reached = every_parade(party).any(it => it.stops.any(stop => stop.word == "HUGH"))
+    expect party.invitation.ends_with("Hugh is invited, so his name counts.") == is_reached
+  }
+}
+
+test "a surprise party's size and candles go by its number" {
+  for i, party in surprises {
+    (columns, rows, candles) = [(5, 4, 4), (6, 5, 6), (7, 5, 8)][i / 40]
+    expect (party.town.columns, party.town.rows) == (columns, rows)
+    expect candles <= party.birthday.candles <= candles + 1
+  }
+}
+
+test "each surprise party has a line of its own about its letter" {
+  for party in surprises {
+    Birthday { host, first_word, .. } = party.birthday
+    expect party.invitation.starts_with("The {host.letter} in {first_word} ")
+    expect surprises.count(other => other.invitation == party.invitation) == 1
+  }
+}
+
+fn shortest_roads(town: Town) -> List<Road> {
+  var roads: List<Road> = [Road(town)]
+  while not roads.any(road => road.reaches_cake()) {
+    roads = roads.flat_map(road => {
+      ["N", "E", "S", "W"].filter_map(step => Road.following(town, road.directions() + step))
+    })
+  }
+
+  roads.filter(road => road.reaches_cake())
+}
+
+expect shortest_roads(little_knocking.town).map(road => road.directions())
+  == ["ESEESE", "ESESEE", "SEEESE", "SEESEE", "SSEEEE"]
+
+test "no shortest road wins a surprise party" {
+  party = surprises[each(0..surprises.size)]
+  for road in shortest_roads(party.town) {
+    expect parade.march(party.birthday, road).ending != :blast
+  }
+}
+
+test "a surprise party's hints win without the star" {
+  for party in surprises {
+    marched = parade.march(party.birthday, party.winning_road())
+    expect marched.ending == :blast and marched.breath < party.most_breath
+  }
+}
+
+test "no letter hosts two numbers running" {
+  for i, party in surprises {
+    expect party.birthday.host != surprises[(i + 1) % surprises.size].birthday.host
+  }
+}
+
+fn hinted_words(party: Party) -> List<Text> {
+  party.winning_road().spellings(party.birthday.first_word)
+}
+
+test "no two towns have the same streets, or hints that lead through the same words" {
+  expect Set.of(parties.map(party => party.town.streets)).size == parties.size
+  expect Set.of(parties.map(hinted_words)).size == parties.size
 }

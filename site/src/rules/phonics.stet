@@ -9,7 +9,7 @@ fn sounds_of(letter: Char) -> List<Text> {
     'I' => ["i", "y"]
     'O' => ["o", "oh", "oo", "u", "aw", "ow"]
     'U' => ["u", "oo", "yoo", "w"]
-    'C' => ["k", "s"]
+    'C' => ["k", "s", "ss"]
     'D' => ["d", "t"]
     'G' => ["g", "j", "f"]
     'L' => ["l", "ul"]
@@ -49,6 +49,12 @@ fn can_be_read(spelling: Str, said: Str, judged: Char, voice: Voice) -> Bool {
     // judged for its E has to do without, as in "lyk".
     if judged != 'E' { sounds += sounds.map(sound => "{sound}e") }
     if at > 0 and letter != judged and can_blend_in(letters[at - 1], letter) { sounds.push("") }
+
+    // KNIGHT and WROUGHT have a silent letter besides their G.
+    if at == 0 and letter != judged and letters is ['K', 'N', ..] | ['W', 'R', ..] {
+      sounds.push("")
+    }
+
     rests = rests.flat_map(rest => after_any(sounds, rest))
   }
 

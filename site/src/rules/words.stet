@@ -16,59 +16,82 @@ pub type Voice = silent | heard
 
 pub table word_list(host: Host, voice: Voice) -> Str {
   :k | :silent => silent_k
-  :k | :heard  => "KEEL=keel KIT=kit KITS=kits KOB=kob KOBS=kobz"
+  :k | :heard  => "KEEL=keel KEELS=keelz KIT=kit KITS=kits KOB=kob KOBS=kobz"
   :b | :silent => silent_b
-  :b | :heard  => "LIMBO=lim-boh"
+  :b | :heard  => heard_b
   :g | :silent => silent_g
-  :g | :heard  => "HUGE=hyooj"
+  :g | :heard  => "HUGE=hyooj HUGS=hugz NOUGAT=noo-gut"
   :w | :silent => silent_w
   :w | :heard  => heard_w
   :u | :silent => silent_u
-  :u | :heard  => "QUILT=kwilt"
+  :u | :heard  => "QUILT=kwilt VALUE=val-yoo"
   :t | :silent => silent_t
   :t | :heard  => heard_t
   :e | :silent => silent_e
-  :e | :heard  => "CAFE=ka-fay"
+  :e | :heard  => heard_e
 }
 
 const silent_k = """
-  KNEE=nee KNEED=need KNEEL=neel KNEES=neez KNEW=nyoo KNIT=nit KNITS=nits KNOB=nob KNOBS=nobz
-  KNOT=not KNOTS=nots KNOW=noh KNOWN=nohn KNOWS=nohz
+  KNEAD=need KNEADS=needz KNEE=nee KNEED=need KNEEL=neel KNEELS=neelz KNEES=neez KNEW=nyoo KNIT=nit
+  KNITS=nits KNOB=nob KNOBS=nobz KNOT=not KNOTS=nots KNOW=noh KNOWN=nohn KNOWS=nohz
   """
 
 const silent_b = """
-  CLIMB=klyme CLIMBS=klymez JAMB=jam JAMBS=jamz LAMB=lam LAMBS=lamz LIMB=lim LIMBS=limz
+  CLIMB=klyme CLIMBS=klymez COMB=kohm COMBS=kohmz JAMB=jam JAMBS=jamz LAMB=lam LAMBS=lamz LIMB=lim
+  LIMBS=limz TOMB=toom TOMBS=toomz WOMB=woom WOMBS=woomz
+  """
+
+const heard_b = """
+  COB=kob COBS=kobz COMBO=kom-boh COMBOS=kom-bohz JAB=jab JABS=jabz LAB=lab LABS=labz LIMBO=lim-boh
   """
 
 const silent_g = """
-  HIGH=hye HUGH=hyoo LIGHT=lite NIGH=nye NIGHT=nite SIGH=sye SIGHT=site SIGN=sine
+  BOUGH=bow BOUGHS=bowz BOUGHT=bawt BROUGHT=brawt DOUGH=doh DROUGHT=drowt FOUGHT=fawt HIGH=hye
+  HUGH=hyoo LIGHT=lite NIGH=nye NIGHT=nite NOUGHT=nawt OUGHT=awt SIGH=sye SIGHS=size SIGHT=site
+  SIGN=sine SIGNS=sinez SLIGHT=slite SOUGHT=sawt WROUGHT=rawt
   """
 
 const silent_w = """
-  WREST=rest WRIST=rist WRISTS=rists WRIT=rit WRITE=rite WRITES=rites WRITHE=rythe WRITHES=rythez
-  WRITS=rits WROTE=rote
+  WRACK=rak WRACKS=raks WREAK=reek WREAKS=reeks WRECK=rek WRECKS=reks WREST=rest WRESTS=rests
+  WRIST=rist WRISTS=rists WRIT=rit WRITE=rite WRITER=rye-ter WRITERS=rye-terz WRITES=rites
+  WRITHE=rythe WRITHES=rythez WRITS=rits WROTE=rote
   """
 
 const heard_w = """
-  WEST=west WHIT=wit WHITE=wite WHITES=wites WHITS=wits WITHE=with WITHES=withs WITS=wits
+  WAIST=wayst WAISTS=waysts WAIT=wayt WAITS=wayts WEAK=week WEST=west WHACK=wak WHACKS=waks WHIT=wit
+  WHITE=wite WHITES=wites WHITS=wits WIT=wit WITHE=with WITHES=withs WITS=wits
   """
 
 const silent_u = """
-  BUILD=bild BUILDS=bildz BUILT=bilt GUIDE=gide GUIDES=gidez GUILD=gild GUILDS=gildz GUILE=gile
-  GUILT=gilt GUISE=gize GUISES=gize-iz
+  BROGUE=brohg BROGUES=brohgz BUILD=bild BUILDS=bildz BUILT=bilt GUIDE=gide GUIDES=gidez GUILD=gild
+  GUILDS=gildz GUILE=gile GUILT=gilt GUISE=gize GUISES=gize-iz ROGUE=rohg ROGUES=rohgz VAGUE=vayg
+  VOGUE=vohg VOGUES=vohgz
   """
 
 const silent_t = """
-  BUSTLE=buss-ul BUSTLED=buss-uld BUSTLER=buss-ler BUSTLES=buss-ulz HUSTLE=huss-ul HUSTLED=huss-uld
-  HUSTLER=huss-ler HUSTLES=huss-ulz RUSTLE=russ-ul RUSTLED=russ-uld RUSTLER=russ-ler
-  RUSTLES=russ-ulz
+  BUSTLE=buss-ul BUSTLED=buss-uld BUSTLER=buss-ler BUSTLERS=buss-lerz BUSTLES=buss-ulz
+  HUSTLE=huss-ul HUSTLED=huss-uld HUSTLER=huss-ler HUSTLES=huss-ulz RUSTLE=russ-ul RUSTLED=russ-uld
+  RUSTLER=russ-ler RUSTLERS=russ-lerz RUSTLES=russ-ulz
   """
 
 const heard_t = """
-  BUSTED=bus-tid BUSTER=bus-ter BUTLE=but-ul BUTLED=but-uld BUTLER=but-ler RUSTED=rus-tid
+  BUSTED=bus-tid BUSTER=bus-ter BUTLE=but-ul BUTLED=but-uld BUTLER=but-ler HURTLED=hur-tuld
+  RUSTED=rus-tid
   """
 
 const silent_e = """
-  BAKE=bayk BIKE=byk CAKE=kayk CAME=kaym FIFE=fyf LIFE=lyf LIKE=lyk LIME=lym SAFE=sayf SALE=sayl
-  SAME=saym TALE=tayl TAME=taym TILE=tyl TIME=tym
+  BAKE=bayk BIKE=byk BONE=bohn CAGE=kayj CAKE=kayk CAKED=kaykt CAKES=kayks CAME=kaym CANE=kayn
+  CANES=kaynz CAVE=kayv CAVES=kayvz CODE=kohd COME=kum DICE=dyss DIE=dy DOME=dohm DUE=dyoo DYE=dy
+  FACE=fayss FADE=fayd FADES=faydz FAKE=fayk FAKES=fayks FAME=faym FIFE=fyf HOE=hoh HOLE=hohl
+  HOME=hohm HONE=hohn HOSE=hohz LANE=layn LIFE=lyf LIKE=lyk LIME=lym LIMES=lymz LINE=lyn MACE=mayss
+  MADE=mayd MAKE=mayk MAKES=mayks MANE=mayn NOSE=nohz NOTE=noht PAGE=payj PANE=payn PANES=paynz
+  RACE=rayss RAKE=rayk RAKES=rayks RICE=ryss RODE=rohd SAFE=sayf SALE=sayl SAME=saym SHOE=shoo
+  SHONE=shohn SOME=sum STONE=stohn TALE=tayl TAME=taym TILE=tyl TIME=tym TOE=toh TONE=tohn WADE=wayd
+  WADES=waydz WAKE=wayk WAKES=wayks WANE=wayn WAVE=wayv WAVES=wayvz
+  """
+
+const heard_e = """
+  CAFE=ka-fay CAFES=ka-fayz CAGES=kay-jiz COMET=kom-it DIET=dy-et DUET=dyoo-et FACES=fay-siz
+  FADED=fay-did HE=hee MACES=may-siz NOSES=noh-ziz PAGES=pay-jiz RACES=ray-siz RODEO=roh-dee-oh
+  SHE=shee THE=thuh
   """

@@ -2,7 +2,7 @@
 import icons { Icon }
 import ../game
 import ../progress
-import ../rules/parties { parties }
+import ../rules/parties { eight_towns }
 import ../show
 import ../story
 
@@ -62,7 +62,7 @@ view PlayingButtons() {
 
 view ClosingButtons() {
   // After the last party comes any that was skipped.
-  live next: Int? = if game.party_number + 1 < parties.size {
+  live next: Int? = if game.party_number + 1 < eight_towns.size {
     game.party_number + 1
   } else {
     progress.first_waiting

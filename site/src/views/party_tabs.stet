@@ -3,10 +3,10 @@ import widgets/tabs
 import ../art/sketch
 import ../game
 import ../progress { Standing }
-import ../rules/parties { parties }
+import ../rules/parties { eight_towns }
 import ./lettering { Lettering }
 
-const numbers: List<Int> = List.filled_by(parties.size, i => i)
+const numbers: List<Int> = List.filled_by(eight_towns.size, i => i)
 
 table describe(standing: Standing) -> Str {
   :waiting => ""
@@ -30,7 +30,7 @@ pub view PartyTabs() {
 }
 
 view Flag(number: Int) {
-  live party = parties[number]
+  live party = eight_towns[number]
   live standing = progress.standing(@party)
 
   <span class="sr-only">"{@party.place}{describe(@standing)}"</span>

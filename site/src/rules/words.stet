@@ -20,7 +20,7 @@ pub table word_list(host: Host, voice: Voice) -> Str {
   :b | :silent => silent_b
   :b | :heard  => heard_b
   :g | :silent => silent_g
-  :g | :heard  => "HUGE=hyooj HUGS=hugz NOUGAT=noo-gut"
+  :g | :heard  => "HUG=hug HUGE=hyooj HUGS=hugz NOUGAT=noo-gut"
   :w | :silent => silent_w
   :w | :heard  => heard_w
   :u | :silent => silent_u
@@ -43,18 +43,20 @@ const silent_b = """
 
 const heard_b = """
   COB=kob COBS=kobz COMBO=kom-boh COMBOS=kom-bohz JAB=jab JABS=jabz LAB=lab LABS=labz LIMBO=lim-boh
+  LIMBOS=lim-bohz
   """
 
 const silent_g = """
-  BOUGH=bow BOUGHS=bowz BOUGHT=bawt BROUGHT=brawt DOUGH=doh DROUGHT=drowt FOUGHT=fawt HIGH=hye
-  HUGH=hyoo LIGHT=lite NIGH=nye NIGHT=nite NOUGHT=nawt OUGHT=awt SIGH=sye SIGHS=size SIGHT=site
-  SIGN=sine SIGNS=sinez SLIGHT=slite SOUGHT=sawt WROUGHT=rawt
+  BOUGH=bow BOUGHS=bowz BOUGHT=bawt BRIGHT=brite BROUGHT=brawt DOUGH=doh DROUGHT=drowt EIGHT=ayt
+  FIGHT=fite FIGHTS=fites FOUGHT=fawt HIGH=hye HUGH=hyoo KNIGHT=nite LIGHT=lite LIGHTS=lites
+  MIGHT=mite NIGH=nye NIGHT=nite NIGHTS=nites NOUGHT=nawt OUGHT=awt RIGHT=rite RIGHTS=rites SIGH=sye
+  SIGHS=size SIGHT=site SIGHTS=sites SIGN=sine SIGNS=sinez SLIGHT=slite SOUGHT=sawt WROUGHT=rawt
   """
 
 const silent_w = """
   WRACK=rak WRACKS=raks WREAK=reek WREAKS=reeks WRECK=rek WRECKS=reks WREST=rest WRESTS=rests
   WRIST=rist WRISTS=rists WRIT=rit WRITE=rite WRITER=rye-ter WRITERS=rye-terz WRITES=rites
-  WRITHE=rythe WRITHES=rythez WRITS=rits WROTE=rote
+  WRITHE=rythe WRITHED=rythed WRITHES=rythez WRITS=rits WROTE=rote
   """
 
 const heard_w = """
@@ -63,35 +65,38 @@ const heard_w = """
   """
 
 const silent_u = """
-  BROGUE=brohg BROGUES=brohgz BUILD=bild BUILDS=bildz BUILT=bilt GUIDE=gide GUIDES=gidez GUILD=gild
-  GUILDS=gildz GUILE=gile GUILT=gilt GUISE=gize GUISES=gize-iz ROGUE=rohg ROGUES=rohgz VAGUE=vayg
-  VOGUE=vohg VOGUES=vohgz
+  BROGUE=brohg BROGUES=brohgz BUILD=bild BUILDS=bildz BUILT=bilt GUIDE=gide GUIDED=gide-id
+  GUIDES=gidez GUILD=gild GUILDS=gildz GUILE=gile GUILT=gilt GUILTY=gil-tee GUISE=gize
+  GUISES=gize-iz ROGUE=rohg ROGUES=rohgz VAGUE=vayg VOGUE=vohg VOGUES=vohgz
   """
 
 const silent_t = """
   BUSTLE=buss-ul BUSTLED=buss-uld BUSTLER=buss-ler BUSTLERS=buss-lerz BUSTLES=buss-ulz
-  HUSTLE=huss-ul HUSTLED=huss-uld HUSTLER=huss-ler HUSTLES=huss-ulz RUSTLE=russ-ul RUSTLED=russ-uld
-  RUSTLER=russ-ler RUSTLERS=russ-lerz RUSTLES=russ-ulz
+  HUSTLE=huss-ul HUSTLED=huss-uld HUSTLER=huss-ler HUSTLERS=huss-lerz HUSTLES=huss-ulz
+  RUSTLE=russ-ul RUSTLED=russ-uld RUSTLER=russ-ler RUSTLERS=russ-lerz RUSTLES=russ-ulz
   """
 
 const heard_t = """
-  BUSTED=bus-tid BUSTER=bus-ter BUTLE=but-ul BUTLED=but-uld BUTLER=but-ler HURTLED=hur-tuld
-  RUSTED=rus-tid
+  BUSTED=bus-tid BUSTER=bus-ter BUTLE=but-ul BUTLED=but-uld BUTLER=but-ler HURTLE=hur-tul
+  HURTLED=hur-tuld RUSTED=rus-tid
   """
 
 const silent_e = """
-  BAKE=bayk BIKE=byk BONE=bohn CAGE=kayj CAKE=kayk CAKED=kaykt CAKES=kayks CAME=kaym CANE=kayn
-  CANES=kaynz CAVE=kayv CAVES=kayvz CODE=kohd COME=kum DICE=dyss DIE=dy DOME=dohm DUE=dyoo DYE=dy
-  FACE=fayss FADE=fayd FADES=faydz FAKE=fayk FAKES=fayks FAME=faym FIFE=fyf HOE=hoh HOLE=hohl
-  HOME=hohm HONE=hohn HOSE=hohz LANE=layn LIFE=lyf LIKE=lyk LIME=lym LIMES=lymz LINE=lyn MACE=mayss
-  MADE=mayd MAKE=mayk MAKES=mayks MANE=mayn NOSE=nohz NOTE=noht PAGE=payj PANE=payn PANES=paynz
-  RACE=rayss RAKE=rayk RAKES=rayks RICE=ryss RODE=rohd SAFE=sayf SALE=sayl SAME=saym SHOE=shoo
-  SHONE=shohn SOME=sum STONE=stohn TALE=tayl TAME=taym TILE=tyl TIME=tym TOE=toh TONE=tohn WADE=wayd
-  WADES=waydz WAKE=wayk WAKES=wayks WANE=wayn WAVE=wayv WAVES=wayvz
+  BAKE=bayk BAKES=bayks BIKE=byk BIKES=byks BONE=bohn CAGE=kayj CAKE=kayk CAKED=kaykt CAKES=kayks
+  CAME=kaym CANE=kayn CANES=kaynz CAPE=kayp CAPES=kayps CAVE=kayv CAVES=kayvz CODE=kohd COME=kum
+  DICE=dyss DIE=dy DINE=dyn DOME=dohm DUE=dyoo DYE=dy FACE=fayss FADE=fayd FADES=faydz FAKE=fayk
+  FAKES=fayks FAME=faym FIFE=fyf HIDE=hyd HIKE=hyk HOE=hoh HOLE=hohl HOME=hohm HONE=hohn HOSE=hohz
+  LAKE=layk LAKES=layks LANE=layn LIFE=lyf LIKE=lyk LIME=lym LIMES=lymz LINE=lyn MACE=mayss
+  MADE=mayd MAKE=mayk MAKES=mayks MANE=mayn MICE=myss MILE=myl MINE=myn NOSE=nohz NOTE=noht
+  PAGE=payj PANE=payn PANES=paynz PIE=py PILE=pyl PINE=pyn PLANE=playn RACE=rayss RAGE=rayj
+  RAKE=rayk RAKES=rayks RICE=ryss RODE=rohd SAFE=sayf SALE=sayl SAME=saym SHOE=shoo SHONE=shohn
+  SIDE=syd SOME=sum STONE=stohn TAKE=tayk TAKES=tayks TALE=tayl TAME=taym TAPE=tayp TIDE=tyd TIE=ty
+  TILE=tyl TIME=tym TOE=toh TONE=tohn WADE=wayd WADES=waydz WAGE=wayj WAKE=wayk WAKES=wayks
+  WANE=wayn WAVE=wayv WAVED=wayvd WAVES=wayvz
   """
 
 const heard_e = """
   CAFE=ka-fay CAFES=ka-fayz CAGES=kay-jiz COMET=kom-it DIET=dy-et DUET=dyoo-et FACES=fay-siz
-  FADED=fay-did HE=hee MACES=may-siz NOSES=noh-ziz PAGES=pay-jiz RACES=ray-siz RODEO=roh-dee-oh
-  SHE=shee THE=thuh
+  FADED=fay-did HE=hee MACES=may-siz NOSES=noh-ziz PAGES=pay-jiz RACES=ray-siz RAGES=ray-jiz
+  RODEO=roh-dee-oh SHE=shee THE=thuh WADED=way-did WAGES=way-jiz
   """

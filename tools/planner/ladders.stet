@@ -6,7 +6,7 @@ import /site/src/rules/words { Host, Voice }
 
 // The game accepts these, but nobody should have to know one to win or to earn a star.
 const rare_words = """
-  BUSTLER BUTLE BUTLED KOB KOBS WHITS WITHE WITHES
+  BUSTLER BUSTLERS BUTLE BUTLED KOB KOBS LIMBOS WHITS WITHE WITHES
   """
 
 pub fn is_rare(word: Str) -> Bool { rare_words.words().list().has(word) }

@@ -1,3 +1,6 @@
+import /site/src/rules/parties { surprises }
+import /site/src/rules/road { Road }
+
 test booths_between {
   "KNEE", "KNEW"  => [:swap('E', 'W')]
   "KNIT", "KIT"   => [:drop('N')]
@@ -16,4 +19,13 @@ test "a climb takes its breaths, and ends with a word that's heard" (seed: u8) {
 test "there's no climb if it would take too many new booths" {
   var rng = random.new(1)
   expect Ladders(:b).climb(edit rng, "LAMB", 1, built: [], spare: 1) is none
+}
+
+test "no surprise party takes a rare word, to win or to earn its star" {
+  for party in surprises {
+    for directions in [party.solution, party.star_route] {
+      road = Road.following(party.town, directions) else panic("a route leaves the streets")
+      expect not road.spellings(party.birthday.first_word).any(word => is_rare(word))
+    }
+  }
 }

@@ -7,31 +7,42 @@ pub const spellings: Set<Text> = Set.of(read_through.words().list().map(word => 
 // words, which the game doesn't take. If a town changes, read the new ones too.
 const read_through = """
   BAFE BAME BAPE BAPES BIFE BIME BOUGA BOUGHTT BRAGUES BRIGH BROGUESS BROLUES BSIGHT BUDTLE BUDTLED
-  BUIDE BUIDES BUILDD BUILE BUILES BUILTS BUISE BUISES BURTLE BURTLED BUSTE BUSTES BUSTLEDD BUSTLEDR
-  BUSTLEDS BUSTLEH BUSTLERD BUSTLESD BVAGUE BVOGUE BVOGUES CALE CAMET CIKE CIME CJAMB CJAMBS CJIMB
-  CJIMBS CLAMB CLAMBS CLIB CLIBS CLIMBO CLIMBSS CODEO COMBSS DAE DHE DIDE DILE DINET DOMET DOUGA
-  DOUGHT EIGH EIGHS EUGHT FAFE FAMET FBOUGHT FIGH FIGNT FOME FOUGAT FOUGHTT FROUGHT FUGHT GUIDD
-  GUIDEDS GUIDESD GUIDSES GUIDT GUIE GUILEY GUILL GUISD GUISEL GUIST GUITE HHDE HHNE HIDET HIGE HIGN
-  HILE HIPE HNE HODE HOMET HOTE HUDTLE HUDTLED HUDTLER HUGHT HUSTE HUSTED HUSTER HUSTERS HUSTES
-  HUSTLEB HUSTLEBS HUSTLEDD HUSTLEDR HUSTLEDRS HUSTLEDS HUSTLERD HUSTLESD HUSTLESS HUTLE HUTLED IGH
-  IGHT IGN JAMBSS JIMB JIMBS KEAD KEADS KEE KEED KEES KEW KLIGHT KNEA KNEADL KNEAL KNEEDL KNEEDS
-  KNEELD KNEELL KNEEN KNEESL KNEESN KNEESS KNEO KNEOL KNEOS KNET KNEWD KNEWL KNEWN KNEWS KNIB KNIBS
-  KNIGH KNIGHS KNITL KNITN KNITSS KNIW KNIWN KNIWS KNOAD KNOBN KNOBSS KNOE KNOTD KNOTL KNOTN KNOTSS
-  KNOWD KNOWL KNOWND KNOWNS KNOWSN KNOWSS KNUGHT KNWAD KOT KOTS KOW KOWS KSEE KSEEL KSEW KSIGHT KSIT
-  KSITS KSOB KSOBS KSOT KSOTS KSOW KSOWS LAFE LAGE LAMBSS LAPE LAPES LIGET LIGH LIGHS LIMBSO LIMBSS
-  LIPE LUGHT LUGHTS MADES MHLE MIE MIGH MIGHS MILET MINET MUGHT NBOUGHT NBROUGHT NFOUGHT NHTE NIGE
-  NIGET NIGHS NIGHTH NIGN NNOUGHT NOUGH NROUGHT NUGH NUGHT NUGHTS NWROUGHT OUGAT OUGH OUGHTT PAKE
-  PAKES PAPE PCANE PHE PIET QUIDE QUILD QUILE QUISE RAGUE RAGUES RANE RICET RIE RIGH RIGHS ROGUESS
-  ROLUE ROUGHT RUDTLE RUDTLED RUDTLER RUGHT RUGHTS RURTLE RUSTE RUSTER RUSTERS RUSTES RUSTLEB
-  RUSTLEBS RUSTLEDD RUSTLEDR RUSTLEDRS RUSTLEDS RUSTLEH RUSTLEHS RUSTLERD RUSTLERR RUSTLESD RUSTLESR
-  RUTLE RUTLED RUTLER SBONE SBOUGHT SDOUGH SFOUGHT SHHNE SHNE SIDET SIGE SIGET SIGHH SIGHN SIGHSS
-  SIGNH SIGNT SIGTS SIME SLIGH SLIGHS SNOUGHT SODE SOMET SOUGAT SROUGHT SSOUGHT STNE STOE SUGH SUGHS
-  SUGHT SUGHTS SUGN SUGNS SUSTLE SUSTLED TAFE TAGE TANE TAVE TAVES THLE THNE TIDET TIET TIFE TOB
-  TOBS TOMBO TOMBOS USTLE USTLED USTLES VOGUESS VOLUE WACE WACES WAEST WAESTS WAFE WAFES WAITE
-  WAITES WAITHED WAITHES WAOTE WAPE WAPES WHITHE WHITHES WHOTE WITE WITES WOBS WOMBO WOMBOS WOMBSS
-  WOTE WOUGHT WRAAK WRAAKS WRCCK WRCCKS WREEK WREEKS WRESST WRESSTS WRESTES WRESTH WRESTHS WRESTSR
-  WRESTSS WRET WRETE WRETER WRETES WRETHE WRETHES WRETS WRISTE WRISTES WRISTH WRISTHE WRISTHED
-  WRISTHES WRISTHS WRISTSS WRITD WRITEA WRITEAS WRITED WRITEH WRITEHS WRITESR WRITESS WRITH WRITHD
-  WRITHEDS WRITHESS WRITHIS WRITHS WRITIS WRITR WRITRS WRITSE WRITSS WROT WROTER WROTES WROTHE
-  WROUGAT WRSIT WRSITS WRST
+  BUDTLER BUIDE BUIDED BUIDES BUILDD BUILE BUILES BUILTS BUISE BUISES BURTLE BURTLED BUSTE BUSTES
+  BUSTLEDD BUSTLEDR BUSTLEDS BUSTLEH BUSTLERD BUSTLESD BVAGUE BVOGUE BVOGUES CACE CAKENS CALE CAMET
+  CAVEO CIKE CIME CJAMB CJAMBS CJIMB CJIMBS CLAMB CLAMBS CLIB CLIBS CLIMBO CLIMBSS CODEO COMBSS DAE
+  DALET DAMET DAVE DHE DICEN DIDE DILE DIMET DINEN DINET DOMET DOUGA DOUGHT DUME DUSTLE DUSTLED
+  DUSTLES EIGET EIGH EIGHS EIGNT EIGST ELIGHT EUGHT FAFE FALE FAMET FBOUGHT FEIGHT FIGET FIGH FIGHS
+  FIGNT FLIGET FLIGH FLIGHS FLIGNT FLUGHT FOME FOUGAT FOUGHTT FRIGET FRIGH FRIGHS FRIGNT FROUGHT
+  FRUGHT FSIGHT FSIGHTS FUGHT FUGHTS GACE GACES GAFE GAMEO GAVED GAVET GIFE GIVET GUIDD GUIDDD
+  GUIDDS GUIDEDS GUIDESD GUIDET GUIDSE GUIDSES GUIDT GUIE GUILEY GUILL GUISD GUISDS GUISEL GUIST
+  GUITE GUITES GUVE HHDE HHNE HIDET HIGE HIGN HILE HIPE HNE HODE HOMET HOTE HUDTLE HUDTLED HUDTLER
+  HUGHT HUGN HUSTE HUSTED HUSTER HUSTERS HUSTES HUSTLEB HUSTLEBS HUSTLEDD HUSTLEDR HUSTLEDRS
+  HUSTLEDS HUSTLEH HUSTLERD HUSTLESD HUSTLESS HUTLE HUTLED HUTLER IGH IGHT IGN JAMBSS JIMB JIMBS
+  KEAD KEADS KEE KEED KEES KEW KLIGHT KNEA KNEADL KNEAL KNEB KNEBS KNEEDL KNEEDS KNEELD KNEELL
+  KNEELSS KNEEN KNEESL KNEESN KNEESS KNELW KNEO KNEOD KNEOL KNEOLS KNEOS KNESW KNET KNETS KNEWD
+  KNEWL KNEWLS KNEWN KNEWS KNIB KNIBS KNIGH KNIGHS KNITD KNITL KNITN KNITSD KNITSS KNIW KNIWN KNIWS
+  KNOAD KNOBD KNOBN KNOBSD KNOBSS KNOE KNOEN KNOES KNOTD KNOTL KNOTN KNOTSD KNOTSS KNOWD KNOWL
+  KNOWND KNOWNS KNOWSN KNOWSS KNUGHT KNWAD KOT KOTS KOW KOWS KSEE KSEEL KSEW KSIGHT KSIT KSITS KSOB
+  KSOBS KSOT KSOTS KSOW KSOWS LAFE LAFES LAGE LAKEN LAKENS LAMBSS LAPE LAPES LICEN LIGET LIGH LIGHS
+  LIGNT LIMBSO LIMBSS LIPE LLIGHT LUGHT LUGHTS MADES MAME MHLE MICEN MIE MIGET MIGH MIGHS MIGNT
+  MIGST MILET MINEN MINET MUGHT NACE NACES NAFE NALE NATE NBOUGHT NBROUGHT NFOUGHT NHTE NIGE NIGET
+  NIGHS NIGHTH NIGN NNOUGHT NOUGH NROUGHT NUGH NUGHT NUGHTS NWROUGHT OUGAT OUGH OUGHTT PAE PAKE
+  PAKES PAPE PCANE PHE PIET PIME QUIDE QUIDES QUILD QUILDS QUILE QUISE QUISES RAGUE RAGUES RAME RANE
+  RICEN RICET RIE RIGET RIGH RIGHS RIGNT RINE RLIGHT ROGUESS ROLUE ROUGHT RSUSTLE RSUSTLED RUDTLE
+  RUDTLED RUDTLER RUGHT RUGHTS RURTLE RURTLED RUSTE RUSTER RUSTERS RUSTES RUSTLEB RUSTLEBS RUSTLEDD
+  RUSTLEDR RUSTLEDRS RUSTLEDS RUSTLEH RUSTLEHS RUSTLERD RUSTLERR RUSTLESD RUSTLESR RUTLE RUTLED
+  RUTLER SACE SAE SAFEO SAFET SALEO SAMEO SAMES SAMET SAPE SAVEO SAVET SBONE SBOUGHT SDOUGH SEIGHT
+  SFIGHT SFLIGHT SFOUGHT SHHNE SHNE SIDET SIE SIFE SIGE SIGES SIGET SIGHH SIGHN SIGHSS SIGHTH SIGHTN
+  SIGNH SIGNT SIGNTS SIGSS SIGST SIGTS SILE SIME SIVE SLIGET SLIGH SLIGHS SLUGHT SNOUGHT SODE SOMET
+  SOUGAT SRIGHT SROUGHT SSOUGHT STNE STOE SUGH SUGHS SUGHT SUGHTS SUGN SUGNS SUSTLE SUSTLED SUSTLES
+  TACE TACES TAE TAFE TAGE TAKED TALEO TANE TAVE TAVES THLE THNE TIDET TIET TIFE TIPE TIVE TOB TOBS
+  TOMBO TOMBOS USTLE USTLED USTLES VOGUESS VOLUE WACE WACES WAEST WAESTS WAFE WAFES WAITE WAITES
+  WAITHE WAITHED WAITHES WAME WAOTE WAPE WAPES WHEST WHESTS WHITHE WHITHES WHOTE WITE WITES WOBS
+  WOMBO WOMBOS WOMBSS WOTE WOUGHT WRAAK WRAAKS WRCCK WRCCKS WREEK WREEKS WRESST WRESSTS WRESTD
+  WRESTE WRESTES WRESTH WRESTHS WRESTSE WRESTSR WRESTSS WRET WRETE WRETER WRETES WRETHE WRETHES
+  WRETS WRISSTS WRISTD WRISTE WRISTES WRISTH WRISTHE WRISTHED WRISTHES WRISTHS WRISTSD WRISTSE
+  WRISTSS WRITD WRITEA WRITEAS WRITED WRITEE WRITEH WRITEHS WRITERSS WRITESR WRITESS WRITH WRITHD
+  WRITHEDS WRITHEE WRITHESS WRITHI WRITHIS WRITHS WRITHSS WRITI WRITIS WRITR WRITRS WRITSD WRITSE
+  WRITSS WROT WROTER WROTES WROTHE WROUGAT WRSIT WRSITE WRSITES WRSITS WRST WSITE WSITES WSITHE
+  WSITHED
   """

@@ -2,6 +2,7 @@
 import ./dictionary
 import ./parade { Birthday }
 import ./road { Road }
+import ./surprises/grand { grand }
 import ./surprises/middling { middling }
 import ./surprises/small { small }
 import ./town { Town }
@@ -19,7 +20,7 @@ pub data Party {
 pub const parties: List<Party> = eight_towns + surprises
 
 // Saves go by place, and players go by number, so these keep their names and their order.
-pub const surprises: List<Party> = small + middling
+pub const surprises: List<Party> = small + middling + grand
 
 // Each of these has a flag of its own.
 pub const eight_towns: List<Party> = [

@@ -2,6 +2,7 @@ import ./dictionary
 import ./nonsense
 import ./parade { Parade }
 import ./town { Heading }
+import ./words { Host }
 
 // Tries every road from here on, as far as its parade would get or could still win.
 fn explore(birthday: Birthday, edit road: Road, edit found: List<Parade>) {
@@ -145,4 +146,21 @@ fn hinted_words(party: Party) -> List<Text> {
 test "no two towns have the same streets, or hints that lead through the same words" {
   expect Set.of(parties.map(party => party.town.streets)).size == parties.size
   expect Set.of(parties.map(hinted_words)).size == parties.size
+}
+
+test "there are 120 surprise parties, and each letter hosts at least eight" {
+  expect surprises.size == 120
+  for host in Host.all {
+    expect surprises.count(party => party.birthday.host == host) >= 8
+  }
+}
+
+test "the hints lead through at least 50 words that the eight towns don't have, for every letter" {
+  set_time_limit(120s)
+  old_words = eight_towns.map(party => party.birthday.first_word)
+    + eight_towns.flat_map(every_parade).flat_map(it => it.stops).map(stop => stop.word)
+  hinted = surprises.flat_map(hinted_words)
+  fresh =
+    dictionary.entries.filter(it => hinted.has(it.spelling) and not old_words.has(it.spelling))
+  expect fresh.size >= 50 and Host.all.all(host => fresh.any(entry => entry.host == host))
 }

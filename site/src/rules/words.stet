@@ -48,9 +48,10 @@ const heard_b = """
 
 const silent_g = """
   BOUGH=bow BOUGHS=bowz BOUGHT=bawt BRIGHT=brite BROUGHT=brawt DOUGH=doh DROUGHT=drowt EIGHT=ayt
-  FIGHT=fite FIGHTS=fites FOUGHT=fawt HIGH=hye HUGH=hyoo KNIGHT=nite LIGHT=lite LIGHTS=lites
-  MIGHT=mite NIGH=nye NIGHT=nite NIGHTS=nites NOUGHT=nawt OUGHT=awt RIGHT=rite RIGHTS=rites SIGH=sye
-  SIGHS=size SIGHT=site SIGHTS=sites SIGN=sine SIGNS=sinez SLIGHT=slite SOUGHT=sawt WROUGHT=rawt
+  EIGHTS=ayts FIGHT=fite FIGHTS=fites FLIGHT=flite FLIGHTS=flites FOUGHT=fawt FRIGHT=frite HIGH=hye
+  HUGH=hyoo KNIGHT=nite LIGHT=lite LIGHTS=lites MIGHT=mite NIGH=nye NIGHT=nite NIGHTS=nites
+  NOUGHT=nawt OUGHT=awt RIGHT=rite RIGHTS=rites SIGH=sye SIGHS=size SIGHT=site SIGHTS=sites
+  SIGN=sine SIGNS=sinez SLIGHT=slite SOUGHT=sawt WROUGHT=rawt
   """
 
 const silent_w = """
@@ -82,21 +83,24 @@ const heard_t = """
   """
 
 const silent_e = """
-  BAKE=bayk BAKES=bayks BIKE=byk BIKES=byks BONE=bohn CAGE=kayj CAKE=kayk CAKED=kaykt CAKES=kayks
-  CAME=kaym CANE=kayn CANES=kaynz CAPE=kayp CAPES=kayps CAVE=kayv CAVES=kayvz CODE=kohd COME=kum
-  DICE=dyss DIE=dy DINE=dyn DOME=dohm DUE=dyoo DYE=dy FACE=fayss FADE=fayd FADES=faydz FAKE=fayk
-  FAKES=fayks FAME=faym FIFE=fyf HIDE=hyd HIKE=hyk HOE=hoh HOLE=hohl HOME=hohm HONE=hohn HOSE=hohz
-  LAKE=layk LAKES=layks LANE=layn LIFE=lyf LIKE=lyk LIME=lym LIMES=lymz LINE=lyn MACE=mayss
-  MADE=mayd MAKE=mayk MAKES=mayks MANE=mayn MICE=myss MILE=myl MINE=myn NOSE=nohz NOTE=noht
+  BAKE=bayk BAKED=baykt BAKES=bayks BIKE=byk BIKES=byks BONE=bohn CAGE=kayj CAKE=kayk CAKED=kaykt
+  CAKES=kayks CAME=kaym CANE=kayn CANES=kaynz CAPE=kayp CAPES=kayps CAVE=kayv CAVES=kayvz CODE=kohd
+  COME=kum DALE=dayl DAME=daym DICE=dyss DIE=dy DIME=dym DINE=dyn DOME=dohm DUE=dyoo DYE=dy
+  FACE=fayss FADE=fayd FADES=faydz FAKE=fayk FAKES=fayks FAME=faym FIFE=fyf GALE=gayl GALES=gaylz
+  GAME=gaym GAMES=gaymz GATE=gayt GATES=gayts GAVE=gayv GIVE=giv HIDE=hyd HIKE=hyk HOE=hoh HOLE=hohl
+  HOME=hohm HONE=hohn HOSE=hohz LACE=layss LAKE=layk LAKES=layks LANE=layn LICE=lyss LIFE=lyf
+  LIKE=lyk LIKES=lyks LIME=lym LIMES=lymz LINE=lyn MACE=mayss MADE=mayd MAKE=mayk MAKES=mayks
+  MANE=mayn MICE=myss MILE=myl MINE=myn NAME=naym NAMES=naymz NAVE=nayv NOSE=nohz NOTE=noht
   PAGE=payj PANE=payn PANES=paynz PIE=py PILE=pyl PINE=pyn PLANE=playn RACE=rayss RAGE=rayj
-  RAKE=rayk RAKES=rayks RICE=ryss RODE=rohd SAFE=sayf SALE=sayl SAME=saym SHOE=shoo SHONE=shohn
-  SIDE=syd SOME=sum STONE=stohn TAKE=tayk TAKES=tayks TALE=tayl TAME=taym TAPE=tayp TIDE=tyd TIE=ty
-  TILE=tyl TIME=tym TOE=toh TONE=tohn WADE=wayd WADES=waydz WAGE=wayj WAKE=wayk WAKES=wayks
-  WANE=wayn WAVE=wayv WAVED=wayvd WAVES=wayvz
+  RAKE=rayk RAKES=rayks RICE=ryss RODE=rohd SAFE=sayf SALE=sayl SALES=saylz SAME=saym SAVE=sayv
+  SAVED=sayvd SHOE=shoo SHONE=shohn SIDE=syd SOME=sum STONE=stohn TAKE=tayk TAKES=tayks TALE=tayl
+  TALES=taylz TAME=taym TAMES=taymz TAPE=tayp TIDE=tyd TIE=ty TILE=tyl TIME=tym TOE=toh TONE=tohn
+  WADE=wayd WADES=waydz WAGE=wayj WAKE=wayk WAKES=wayks WANE=wayn WAVE=wayv WAVED=wayvd WAVES=wayvz
   """
 
 const heard_e = """
-  CAFE=ka-fay CAFES=ka-fayz CAGES=kay-jiz COMET=kom-it DIET=dy-et DUET=dyoo-et FACES=fay-siz
-  FADED=fay-did HE=hee MACES=may-siz NOSES=noh-ziz PAGES=pay-jiz RACES=ray-siz RAGES=ray-jiz
-  RODEO=roh-dee-oh SHE=shee THE=thuh WADED=way-did WAGES=way-jiz
+  CAFE=ka-fay CAFES=ka-fayz CAGES=kay-jiz CAMEO=kam-ee-oh COMET=kom-it DIET=dy-et DUET=dyoo-et
+  FACES=fay-siz FADED=fay-did HE=hee LACES=lay-siz LINEN=lin-in MACES=may-siz NOSES=noh-ziz
+  PAGES=pay-jiz RACES=ray-siz RAGES=ray-jiz RODEO=roh-dee-oh SHE=shee THE=thuh WADED=way-did
+  WAGES=way-jiz
   """

@@ -4,6 +4,7 @@ import widgets/tabs
 import widgets/tooltips
 import ./game
 import ./keys
+import ./last_surprise
 import ./progress
 import ./saved_roads
 import ./show
@@ -23,8 +24,14 @@ with Speaker = BrowserSpeaker {}
 // Every noise goes through the function that asks whether the page is muted.
 claim never uses Speaker.play except [sound.play]
 
-// Apart from the roads and the mute button, nothing is saved or erased without a Blast to show.
-claim never uses Storage.set except [progress.record, saved_roads.save, sound.toggle]
+// Apart from the roads, the last surprise party and the mute button, nothing is saved or erased
+// without a Blast to show.
+claim never uses Storage.set except [
+  last_surprise.save,
+  progress.record,
+  saved_roads.save,
+  sound.toggle,
+]
 
 view Page() {
   <main on.keydown={keys.press(event)}>

@@ -1,7 +1,9 @@
 // Which party is open, and the road that's being drawn for it. Whatever is done to the road first
 // ends any show.
 import ./art/sketch { Point }
+import ./last_surprise
 import ./progress
+import ./rules/numbering { party_number_of, surprise_at }
 import ./rules/parties { parties }
 import ./rules/road { Road }
 import ./rules/town { Heading }
@@ -14,6 +16,7 @@ var hints_given = 0
 
 pub live party_number = @book.party_number
 pub live party = parties[@party_number]
+pub live surprise = surprise_at(@party_number)
 pub live route = @book.road
 pub live refusal = @book.refusal
 pub live crayon_at = @book.stroke?.tip
@@ -37,6 +40,12 @@ pub fn open_party(number: Int) {
   show.close()
   @hints_given = 0
   @book.open_party(number, saved: saved_roads.directions(number))
+  if surprise_at(number) is some(opened) { last_surprise.save(opened) }
+}
+
+// A surprise party that's open stays open, even if another tab has moved on to a different one.
+pub fn open_surprises() {
+  if @surprise is none { open_party(party_number_of(last_surprise.number)) }
 }
 
 pub fn begin_stroke(pointer: Int, at: Point) {

@@ -1,5 +1,5 @@
 // Steps and questions that the page tests share.
-import test_tabs { BrowserTab, css }
+import test_tabs { BrowserTab, css, open_blank_tab }
 
 // The first town has five columns and four rows. These are where they are, give or take a wobble.
 const columns = [88.0, 294.0, 500.0, 706.0, 912.0]
@@ -58,4 +58,20 @@ pub fn corner_of(tab: BrowserTab, selector: Str) -> Text {
   (numbers, _) = transform.trim_prefix("translate(").cut(')')
   [x, y] = numbers.words().list() else panic("the transform has another form")
   corner_at(x, y)
+}
+
+pub const ninth_flag = "Surprise parties"
+
+// Opens the page at this surprise party, as if an earlier visit had left off there.
+pub fn open_surprise(number: Int) -> BrowserTab {
+  tab = open_blank_tab()
+  tab.store(:local, "last_surprise", "{number}")
+  tab.visit("/")
+  tab.click(ninth_flag)
+  tab
+}
+
+// The number on the invitation.
+pub fn surprise_shown(tab: BrowserTab) -> Int? {
+  (try (try tab.texts(css("#surprise")).first()).strip_prefix("Number ")).to_int()
 }

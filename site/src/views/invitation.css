@@ -13,6 +13,7 @@
 
 h2 { margin: 0; font-size: 1.45rem; line-height: 1.1; --lettering-weight: 8; }
 p { margin: 0; font-size: 0.9rem; line-height: 1.35; }
+#surprise { color: var(--purple); font-size: 1rem; font-weight: bold; white-space: nowrap; }
 
 .breath {
   display: flex;

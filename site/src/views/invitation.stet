@@ -8,6 +8,7 @@ pub view Invitation() {
   live host = @birthday.host.letter
 
   <section class="invitation">
+    if game.surprise is some(number) { <p id="surprise">"Number {number}"</p> }
     <h2 class="blue"><Written text={game.party.place}/></h2>
     <p><i>{game.party.invitation}</i></p>
     <p id="goal">

@@ -9,8 +9,9 @@ svg {
 }
 
 .string { fill: none; }
-.pennant { fill: color-mix(in srgb, currentColor 60%, white); }
-.waiting .pennant { fill: var(--white); }
+.pennant { fill: var(--white); }
+.pennant.won { fill: color-mix(in srgb, currentColor 60%, white); }
+.confetti { fill: currentColor; stroke: none; }
 .star { fill: var(--yellow); }
 
 :global([aria-selected="true"]) .pennant { stroke: var(--red); stroke-width: 5; }

@@ -1,0 +1,19 @@
+// Players know a surprise party by its number. In `parties`, they come after the eight towns.
+import ./parties { eight_towns, surprises }
+
+pub const surprise_count = 120
+
+claim surprises.size == surprise_count
+
+pub type Surprise = Int where 1 <= it <= surprise_count
+
+pub fn party_number_of(surprise: Surprise) -> Int {
+  claim surprise_at(result) == surprise
+
+  eight_towns.size + surprise - 1
+}
+
+// Returns none for the eight towns.
+pub fn surprise_at(party_number: Int) -> Surprise? {
+  Surprise.of(party_number - eight_towns.size + 1)
+}

@@ -28,7 +28,7 @@
 html, body { background: var(--desk); color: var(--ink); }
 svg { stroke-linecap: round; stroke-linejoin: round; }
 
-button:not([role="tab"]) {
+button:not([role="tab"], .plain) {
   min-width: 2.6rem;
   min-height: 2.6rem;
   border: 2px solid var(--ink);
@@ -37,8 +37,8 @@ button:not([role="tab"]) {
   font-weight: bold;
 }
 
-button:not([role="tab"], .primary) { background: var(--white); }
-button:not([role="tab"], .primary, :disabled):hover { background: #fff3c4; }
+button:not([role="tab"], .plain, .primary) { background: var(--white); }
+button:not([role="tab"], .plain, .primary, :disabled):hover { background: #fff3c4; }
 
 .ink { color: var(--ink); }
 .red { color: var(--red); }

@@ -75,3 +75,19 @@ pub fn open_surprise(number: Int) -> BrowserTab {
 pub fn surprise_shown(tab: BrowserTab) -> Int? {
   (try (try tab.texts(css("#surprise")).first()).strip_prefix("Number ")).to_int()
 }
+
+pub fn choose(tab: BrowserTab, number: Int) {
+  tab.click("Choose a party")
+  tab.click(css("#choice-{number}"))
+}
+
+pub fn tally(tab: BrowserTab) -> Text {
+  tab.click("Choose a party")
+  counted = tab.texts(css("#tally")).join("")
+  tab.click("Close")
+  counted
+}
+
+pub fn streets_drawn(tab: BrowserTab) -> Int {
+  (tab.attribute(css(".road"), "d") else panic("the road has no path")).count("Q")
+}

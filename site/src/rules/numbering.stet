@@ -17,3 +17,11 @@ pub fn party_number_of(surprise: Surprise) -> Int {
 pub fn surprise_at(party_number: Int) -> Surprise? {
   Surprise.of(party_number - eight_towns.size + 1)
 }
+
+pub const numbers: List<Surprise> = List.filled_by(surprise_count, i => Surprise(i + 1))
+
+pub table TownSize | title: Str | first: Int | last: Int {
+  small            | "Small"    | 1          | 40
+  middling         | "Middling" | 41         | 80
+  grand            | "Grand"    | 81         | 120
+}

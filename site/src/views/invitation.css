@@ -13,6 +13,8 @@
 
 h2 { margin: 0; font-size: 1.45rem; line-height: 1.1; --lettering-weight: 8; }
 p { margin: 0; font-size: 0.9rem; line-height: 1.35; }
+
+.number-row { display: flex; align-items: center; justify-content: space-between; margin-block: -0.3rem -0.1rem; }
 #surprise { color: var(--purple); font-size: 1rem; font-weight: bold; white-space: nowrap; }
 
 .breath {

@@ -1,6 +1,7 @@
 // The card beside the picture, which says whose party it is and how much breath it has saved.
 import ../game
 import ../show
+import ./chooser { Chooser }
 import ./lettering { Written }
 
 pub view Invitation() {
@@ -8,7 +9,9 @@ pub view Invitation() {
   live host = @birthday.host.letter
 
   <section class="invitation">
-    if game.surprise is some(number) { <p id="surprise">"Number {number}"</p> }
+    if game.surprise is some(number) {
+      <div class="number-row"><p id="surprise">"Number {number}"</p><Chooser/></div>
+    }
     <h2 class="blue"><Written text={game.party.place}/></h2>
     <p><i>{game.party.invitation}</i></p>
     <p id="goal">

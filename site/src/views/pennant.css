@@ -14,4 +14,5 @@ svg {
 .confetti { fill: currentColor; stroke: none; }
 .star { fill: var(--yellow); }
 
-:global([aria-selected="true"]) .pennant { stroke: var(--red); stroke-width: 5; }
+:global([aria-selected="true"]) .pennant,
+:global([aria-current="true"]) .pennant { stroke: var(--red); stroke-width: 5; }

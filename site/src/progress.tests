@@ -22,7 +22,7 @@ test "every party can be won on the page, one after another" {
     expect caption(tab).contains("Everyone has been heard!") == (i == 7)
   }
 
-  expect not tab.is_visible("Next party") and tab.count(css(".waiting")) == 0
+  expect tab.is_visible("Next party") and tab.count(css(".waiting")) == 0
   tab.reload()
   expect tab.texts(css("h2")) == ["Little Knocking"] and tab.count(css(".waiting")) == 0
 }

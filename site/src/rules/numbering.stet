@@ -25,3 +25,19 @@ pub table TownSize | title: Str | first: Int | last: Int {
   middling         | "Middling" | 41         | 80
   grand            | "Grand"    | 81         | 120
 }
+
+// The first number after this one that's still waiting to be won, going round from 120 to 1.
+pub fn next_waiting(after: Surprise, waiting: [Surprise]) -> Surprise? {
+  claim (result is none) == waiting.is_empty()
+  claim if result is some(next) {
+    waiting.has(next)
+      and every other in waiting { steps_round(after, next) <= steps_round(after, other) }
+  }
+
+  if waiting.filter(number => number > after).min() is some(later) { return later }
+  waiting.min()
+}
+
+spec fn steps_round(from: Int, to: Int) -> Int {
+  if to > from { to - from } else { to + 120 - from }
+}

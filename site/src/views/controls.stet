@@ -1,7 +1,9 @@
 // The caption and the buttons under the picture.
 import icons { Icon }
 import ../game
+import ../last_surprise
 import ../progress
+import ../rules/numbering { next_waiting, party_number_of, surprise_count }
 import ../rules/parties { eight_towns }
 import ../show
 import ../story
@@ -24,7 +26,23 @@ fn postscript() -> Text {
   most = game.party.most_breath
   if not @is_won { return "" }
   star = if show.outcome.breath < most { " Find {most} for a star." } else { " A star!" }
-  if progress.first_waiting is none { " Everyone has been heard!{star}" } else { star }
+  match game.surprise {
+    none if progress.first_waiting is none => " Everyone has been heard!{star}"
+    some(_) if progress.waiting_surprises.is_empty() =>
+      " All {surprise_count} surprise parties are won!{star}"
+    else => star
+  }
+}
+
+fn next_party() -> Int? {
+  if game.surprise is some(number) {
+    return party_number_of(try next_waiting(number, progress.waiting_surprises))
+  }
+
+  if game.party_number + 1 < eight_towns.size { return game.party_number + 1 }
+
+  // After the last town comes any that was skipped, and then the surprise parties.
+  progress.first_waiting else party_number_of(last_surprise.number)
 }
 
 pub view Controls() {
@@ -61,13 +79,7 @@ view PlayingButtons() {
 }
 
 view ClosingButtons() {
-  // After the last party comes any that was skipped.
-  live next: Int? = if game.party_number + 1 < eight_towns.size {
-    game.party_number + 1
-  } else {
-    progress.first_waiting
-  }
-
+  live next = next_party()
   live moves_on = @is_won and @next is not none
 
   <button class.primary={not @moves_on} autofocus={not @moves_on} on.click={show.close()}>

@@ -1,0 +1,85 @@
+import test_tabs { BrowserTab, css, open_blank_tab, role }
+import ../helpers {
+  caption, choose, draw, march_to_end, open_surprise, streets_drawn, surprise_shown, tally,
+}
+import ../rules/parties { Party, surprises }
+
+with test_tabs
+
+// Asks for one hint after another, and draws as far as each one's dots.
+fn win_by_hints(tab: BrowserTab, party: Party) {
+  while tab.is_enabled("Hint") {
+    tab.press("h")
+    dots = tab.attribute(css(".hint"), "d") else panic("the hint has no path")
+    draw(tab, party.solution[streets_drawn(tab)..dots.count("Q")])
+    expect tab.attribute(css(".road"), "d") == dots
+  }
+
+  march_to_end(tab, "")
+}
+
+fn saved_wins(won: [Party]) -> Text {
+  pairs = won.map(party => "\"{party.place}\":{party.birthday.candles}")
+  `{"breath_by_place":{?}}`.replace("?", pairs.join(","))
+}
+
+test "Next party goes round from 120, past the numbers that are won" {
+  set_time_limit(120s)
+  tab = open_surprise(1)
+  win_by_hints(tab, surprises[0])
+  tab.click("Next party")
+  expect surprise_shown(tab) == 2
+  win_by_hints(tab, surprises[1])
+  choose(tab, 120)
+  win_by_hints(tab, surprises[119])
+  tab.click("Next party")
+  expect surprise_shown(tab) == 3 and tab.count(css("[role=tab] .waiting")) == 8
+  expect tally(tab) == "3 wins and 0 stars" and tab.stored(:local, "last_surprise") == "3"
+}
+
+test "with the last of the 120 won, the caption says so and Next party goes" {
+  set_time_limit(120s)
+  tab = open_surprise(2)
+  tab.store(:local, "blasts", saved_wins(surprises[2..]))
+  march_to_end(tab, surprises[1].solution)
+  expect caption(tab) == "COBS! With 4 breaths, the B blows out all 4 candles. Find 5 for a star."
+  tab.click("Next party")
+  march_to_end(tab, surprises[0].star_route)
+  expect caption(tab)
+    == "KEELS! With 5 breaths, the K blows out all 4 candles. All 120 surprise parties are won! A star!"
+  expect not tab.is_visible("Next party")
+}
+
+test "a save from before the surprise parties opens, and Great Knocking leads on to them" {
+  set_time_limit(120s)
+  tab = open_blank_tab()
+  tab.store(:local, "blasts", saved_wins(eight_towns))
+  tab.store(:local, "roads", `{"by_place":{"Little Knocking":"NEE","Mute Lane":"SEENN"}}`)
+  last_opened = each(1, 57)
+  if last_opened > 1 { tab.store(:local, "last_surprise", "{last_opened}") }
+  tab.visit("/")
+  expect tab.is_visible(role(:tab, "Little Knocking, won with a star")) and streets_drawn(tab) == 3
+  for party in eight_towns[1..] {
+    tab.click(role(:tab, "{party.place}, won"))
+    expect streets_drawn(tab) == (if party.place == "Mute Lane" { 5 } else { 0 })
+  }
+
+  march_to_end(tab, "SSEENEENESSSWNWSWWWSEEEEEENNNN")
+  expect caption(tab)
+    == "KEEL! With 9 breaths, the K blows out all 9 candles. Everyone has been heard! Find 11 for a star."
+  tab.click("Next party")
+  expect surprise_shown(tab) == last_opened
+  march_to_end(tab, surprises[last_opened - 1].star_route)
+  expect caption(tab).ends_with("candles. A star!")
+}
+
+test "until all eight towns are won, Great Knocking leads back to one that was skipped" {
+  set_time_limit(120s)
+  tab = open_surprise(1)
+  tab.store(:local, "blasts", saved_wins(eight_towns[..2] + surprises))
+  tab.click(role(:tab, "Great Knocking"))
+  march_to_end(tab, eight_towns[7].solution)
+  expect caption(tab).ends_with("candles. Find 11 for a star.")
+  tab.click("Next party")
+  expect tab.texts(css("h2")) == ["Gnome Green"]
+}

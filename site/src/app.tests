@@ -1,6 +1,6 @@
 import test_tabs { css, open_tab, role }
-import ./helpers { caption, corner_of, draw, drawn_road }
-import ./rules/parties { eight_towns }
+import ./helpers { caption, choose, corner_of, draw, drawn_road, open_surprise }
+import ./rules/parties { eight_towns, surprises }
 
 with test_tabs
 
@@ -124,6 +124,38 @@ test "in every town, the buttons stay right under the picture as the notebook fi
     (picture, controls) = (tab.bounding_box(css("#stage")), tab.bounding_box(css(".controls")))
     expect controls.y.is_near(picture.y + picture.height + 12.0, 1.0)
   }
+}
+
+test "a long word waits clear of the next street along" {
+  set_time_limit(120s)
+  tab = open_surprise(112)
+  (map, marchers) = (tab.bounding_box(css("#map")), tab.bounding_box(css(".marchers")))
+
+  // That street is 225 from the left of a picture that's 1000 wide.
+  expect tab.name_of(css(".marchers")) == "HUSTLER, standing"
+  expect marchers.x + marchers.width < map.x + map.width * 0.22
+}
+
+test "with a grand party's star road drawn, the caption and March are in view" {
+  set_time_limit(120s)
+  (width, height) = each((1366, 650), (390, 800))
+  tab = open_surprise(1)
+  tab.resize(width, height)
+
+  // Number 84 has one of the longest invitations, and 105 one of the longest names.
+  for number in [84, 105, 120] {
+    choose(tab, number)
+    draw(tab, surprises[number - 1].star_route)
+    expect not tab.overflows_horizontally(css("html")) and not tab.overflows_horizontally(css("h2"))
+    for box in [tab.bounding_box(css("#caption")), tab.bounding_box("March!")] {
+      expect box.y >= 0.0 and box.y + box.height <= F64(height)
+    }
+  }
+}
+
+test "random play never breaks a surprise party" {
+  set_time_limit(120s)
+  open_surprise(120).run_random_steps(60)
 }
 
 test "random play never breaks the page" {

@@ -35,6 +35,11 @@ pub fn keep_inside(point: Point, size: Point) -> Point {
   Point { x: point.x.clamp(margin, width - margin), y: max(point.y, size.y) }
 }
 
+// How wide the marchers can be as they wait at the start, without hiding the next street along.
+pub fn room_at_start(town: Town) -> F64 {
+  if town.start.row == 0 { width } else { position(town, town.start.toward(:east)).x - 24.0 }
+}
+
 // The point that's this many streets along the road.
 pub fn along(road: Road, distance: F64) -> Point {
   (behind, ahead) = (distance.floor().to_int_clamped(), distance.ceil().to_int_clamped())

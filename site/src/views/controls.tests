@@ -83,3 +83,16 @@ test "until all eight towns are won, Great Knocking leads back to one that was s
   tab.click("Next party")
   expect tab.texts(css("h2")) == ["Gnome Green"]
 }
+
+test "the longest caption fits a laptop's screen beside both buttons" {
+  set_time_limit(120s)
+  tab = open_surprise(1)
+  tab.resize(1366, 650)
+  tab.store(:local, "blasts", saved_wins(eight_towns))
+  tab.click(role(:tab, "Great Knocking, won"))
+  march_to_end(tab, eight_towns[7].solution)
+  expect tab.bounding_box(css("h1")).y >= 0.0
+  for box in [tab.bounding_box(css("#caption")), tab.bounding_box("Next party")] {
+    expect box.y + box.height <= 650.0
+  }
+}

@@ -61,7 +61,12 @@ view Procession() {
   live line = Lineup(game.party.birthday, show.passed)
 
   // It waits on the curb, where it hides less of the street.
-  live scale = if show.act == :drawing { 0.8 } else { 1.2 }
+  live scale = if show.act == :drawing {
+    min(0.8, layout.room_at_start(@town) / @line.width())
+  } else {
+    1.2
+  }
+
   live offset = Point { y: if show.act == :drawing { -14.0 } else { 16.0 } }
   live size = Point { x: @line.width(), y: @line.height() } * @scale - @offset
   live at = layout.keep_inside(layout.along(game.route, show.distance), @size)

@@ -7,6 +7,15 @@ import ./sketchbook { Sketchbook }
 data Roads { by_place: Map<Text, Text> = Map() }
 Roads is Json
 
+fn Roads.keep(edit self, place: Text, drawn: Text) {
+  claim @by_place.get(place) == drawn
+  claim every other: Text {
+    other == place or @by_place.get(other) == (old @by_place).get(other)
+  }
+
+  @by_place[place] = drawn
+}
+
 live saved = storage.slot("roads", Roads {})
 
 pub fn directions(party_number: Int) -> Text {
@@ -16,5 +25,5 @@ pub fn directions(party_number: Int) -> Text {
 // This saves only the open town's road, since another tab may have drawn in the others.
 pub fn save(book: Sketchbook) {
   (place, drawn) = (parties[book.party_number].place, book.road.directions())
-  @saved.change(it => it.by_place[place] = drawn)
+  @saved.change(it => it.keep(place, drawn))
 }

@@ -1,3 +1,5 @@
+import ./parties { parties }
+
 test "a road wins only its own party, even if another has the same birthday" {
   (party, road) = (parties[0], parties[0].winning_road())
   expect Blast.along(party, road)?.breath == 4
@@ -6,4 +8,17 @@ test "a road wins only its own party, even if another has the same birthday" {
 
 test "a made-up party can't win in a real one's name" {
   expect Blast.along(Party { ..parties[0], place: "Mute Lane" }, parties[0].winning_road()) is none
+}
+
+test "a bigger cake takes a bigger blast, and a cake that's been shrunk can't be won" {
+  crumb_common = parties[1]
+  five_breaths = crumb_common.winning_road()
+  seven_breaths = Road.following(crumb_common.town, crumb_common.star_route) else panic("no road")
+  for (candles, by_five, by_seven) in [
+    (4, false, false), (5, true, true), (6, false, true), (7, false, true), (8, false, false),
+  ] {
+    party = crumb_common.with_candles(candles)
+    expect (Blast.along(party, five_breaths)?.breath == 5) == by_five
+    expect (Blast.along(party, seven_breaths)?.breath == 7) == by_seven
+  }
 }

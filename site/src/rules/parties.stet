@@ -66,6 +66,22 @@ const does_every_party_start_silent: Bool = parties.all(party => {
 
 claim does_every_party_start_silent
 
+// The same party on another birthday.
+pub fn Party.with_candles(self, candles: Int) -> Party {
+  Party { ..self, birthday: Birthday { ..@birthday, candles } }
+}
+
+// A cake grows from its first size, for as long as some road has breath enough for it.
+pub fn Party.allows_candles(self, candles: Int) -> Bool {
+  @birthday.candles <= candles <= @most_breath
+}
+
+// Whether this is one of the game's parties, with its first cake or one that it can grow to.
+pub fn Party.is_in_game(self) -> Bool {
+  candles = @birthday.candles
+  parties.any(first => first.allows_candles(candles) and first.with_candles(candles) == self)
+}
+
 pub fn Party.winning_road(self) -> Road {
   claim identical(result.town, @town)
 

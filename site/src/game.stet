@@ -4,7 +4,6 @@ import ./art/sketch { Point }
 import ./last_surprise
 import ./progress
 import ./rules/numbering { party_number_of, surprise_at }
-import ./rules/parties { parties }
 import ./rules/road { Road }
 import ./rules/town { Heading }
 import ./saved_roads
@@ -15,11 +14,13 @@ var book = open_book(progress.first_waiting else 0)
 var hints_given = 0
 
 pub live party_number = @book.party_number
-pub live party = parties[@party_number]
+pub live party = @book.party()
 pub live surprise = surprise_at(@party_number)
 pub live route = @book.road
 pub live refusal = @book.refusal
 pub live crayon_at = @book.stroke?.tip
+pub live has_new_candle = @book.has_new_candle
+pub live can_add_candle = @book.can_add_candle()
 pub live can_undo = @book.can_undo()
 pub live hint: Road? = if @hints_given > 0 { @party.hint(@hints_given) } else { none }
 pub live can_hint = @hint?.end() != @party.town.cake
@@ -82,6 +83,12 @@ pub fn rub_out() {
 pub fn give_hint() {
   settle()
   if @can_hint { @hints_given += 1 }
+}
+
+pub fn add_candle() {
+  show.close()
+  @hints_given = 0
+  @book.add_candle()
 }
 
 pub fn take_back() {

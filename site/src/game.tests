@@ -1,6 +1,7 @@
 import random
 import test_tabs { BrowserTab, css, open_tab, role }
 import ./helpers { caption, draw, drawn_road, point_at_corner }
+import ./rules/parties { parties }
 
 with test_tabs
 

@@ -1,9 +1,9 @@
-// Every road that the page holds. They share one record with the open party's number, so that no
-// handler can put a road in the wrong town.
+// Every road that the page holds, and the open party's cake. They share one record with that
+// party's number, so that no handler can put a road or a candle in the wrong town.
 import ./art/crayon
 import ./art/sketch { Point }
 import ./art/tracing
-import ./rules/parties { parties }
+import ./rules/parties { Party, parties }
 import ./rules/road { Refusal, Road }
 import ./rules/town { Heading }
 
@@ -20,6 +20,8 @@ pub data Stroke {
 pub type Sketchbook {
   pub readonly party_number: Int,
   pub readonly road: Road,
+  added_candles: Int = 0,
+  pub readonly has_new_candle: Bool = false,  // Nothing has been done since it was added.
   pub readonly refusal: Refusal? = none,
   pub readonly stroke: Stroke? = none,
   earlier_roads: List<Road> = [],
@@ -46,6 +48,24 @@ pub fn Sketchbook.new(party_number: Int, saved: Str = "") -> Sketchbook {
   Sketchbook { party_number, road: redraw(party_number, saved) }
 }
 
+// The open party, with its cake as it is now.
+pub fn Sketchbook.party(self) -> Party {
+  first = parties[@party_number]
+  first.with_candles(first.birthday.candles + @added_candles)
+}
+
+pub fn Sketchbook.can_add_candle(self) -> Bool {
+  parties[@party_number].allows_candles(@party().birthday.candles + 1)
+}
+
+pub fn Sketchbook.add_candle(edit self) {
+  require @can_add_candle()
+
+  @settle()
+  @added_candles += 1
+  @has_new_candle = true
+}
+
 // Saved directions may not fit, if the town has changed since or they were edited by hand.
 fn redraw(party_number: Int, saved: Str) -> Road {
   town = parties[party_number].town
@@ -64,6 +84,7 @@ pub fn Sketchbook.open_party(edit self, number: Int, saved: Str = "") {
   @earlier_roads.clear()
   @roads_elsewhere[@party_number] = @road
   @party_number = number
+  @added_candles = 0
   @road = @roads_elsewhere.swap_remove(number) else redraw(number, saved)
 }
 
@@ -93,6 +114,7 @@ pub fn Sketchbook.end_stroke(edit self) {
 pub fn Sketchbook.settle(edit self) {
   @end_stroke()
   @refusal = none
+  @has_new_candle = false
 }
 
 pub fn Sketchbook.step(edit self, heading: Heading) {

@@ -4,10 +4,14 @@ import ./rules/town { Corner }
 
 // With only three towns, generated moves often come back to one.
 type TownNumber = Int where 0 <= it < 3
-type Move = steps(List<Heading>) | rub_out | take_back | open_party(TownNumber)
+type Move = steps(List<Heading>) | rub_out | take_back | open_party(TownNumber) | add_candle
 
-test "drawing, Undo and changing towns agree with plain lists of corners" (moves: List<Move>) {
-  var book = Sketchbook(0), open = 0, earlier = List<List<Corner>>()
+// The three towns' first cakes, and the biggest blasts that they allow.
+const first_candles = [4, 5, 6]
+const most_candles = [4, 7, 7]
+
+test "drawing, Undo, candles and changing towns agree with a plain model" (moves: List<Move>) {
+  var book = Sketchbook(0), open = 0, candles = 4, earlier = List<List<Corner>>()
   var drawn: List<List<Corner>> = parties.map(party => List.filled(1, party.town.start))
   for move in moves {
     town = parties[open].town
@@ -37,12 +41,19 @@ test "drawing, Undo and changing towns agree with plain lists of corners" (moves
       :open_party(number) => {
         book.open_party(number)
         open = number
+        candles = first_candles[number]
         earlier.clear()
+      }
+      :add_candle => if candles < most_candles[open] {
+        book.add_candle()
+        candles += 1
       }
     }
 
     expect book.party_number == open and book.road.corners == drawn[open]
     expect book.can_undo() == not earlier.is_empty()
+    expect book.party().birthday.candles == candles
+    expect book.can_add_candle() == (candles < most_candles[open])
   }
 }
 

@@ -29,6 +29,10 @@ pub fn describe_road(birthday: Birthday, road: Road) -> Text {
   "Drag the crayon along the streets, through some booths, to the cake."
 }
 
+pub fn describe_new_candle(birthday: Birthday) -> Text {
+  "Another birthday! The cake has {birthday.candles} candles now."
+}
+
 pub fn describe_hint(birthday: Birthday, hint: Road) -> Text {
   word = hint.spellings(birthday.first_word).last() else birthday.first_word
   "Psst. The blue dots lead to {word}."

@@ -10,6 +10,7 @@ import ../story
 
 live caption: Text = match (show.act, game.refusal) {
   (:drawing, some(refusal)) => story.describe_refusal(refusal)
+  (:drawing, none) if game.has_new_candle => story.describe_new_candle(game.party.birthday)
   (:drawing, none)
     if game.hint is some(hint) and not game.route.corners.starts_with(hint.corners) =>
       story.describe_hint(game.party.birthday, hint)
@@ -85,6 +86,9 @@ view ClosingButtons() {
   <button class.primary={not @moves_on} autofocus={not @moves_on} on.click={show.close()}>
     <Icon name={icons.pencil}/>"Change the road"
   </button>
+  if @is_won and game.can_add_candle {
+    <button on.click={game.add_candle()}><Icon name={icons.cake}/>"One more candle"</button>
+  }
   if @moves_on and @next is some(next) {
     <button class="primary" autofocus on.click={game.open_party(next)}>
       <Icon name={icons.party_popper}/>"Next party"

@@ -1,0 +1,226 @@
+// "One more candle", as a player meets it.
+import test_tabs { BrowserTab, css, open_tab, role }
+import ./helpers {
+  caption, choose, march_to_end, open_surprise, streets_drawn, surprise_shown, tally,
+}
+
+with test_tabs
+
+// Roads in Crumb Common, whose first cake has 5 candles.
+const five_breaths = "EESSSENNNEESWSSEN"
+const six_breaths = "EESWWSSENESENNNEESWSSEN"
+const seven_breaths = "SSSENNNESSSENNNEESWSSEN"
+
+const one_more = "One more candle"
+
+fn win_crumb_common(directions: Str) -> BrowserTab {
+  tab = open_tab("/")
+  tab.click(role(:tab, "Crumb Common"))
+  march_to_end(tab, directions)
+  tab
+}
+
+fn open_with_six_candles() -> BrowserTab {
+  tab = win_crumb_common(five_breaths)
+  tab.click(one_more)
+  tab
+}
+
+fn march_instead(tab: BrowserTab, directions: Str) {
+  tab.click("Rub out")
+  march_to_end(tab, directions)
+}
+
+fn buttons(tab: BrowserTab) -> List<Text> { tab.texts(css(".controls button")) }
+
+// The map's cake and the invitation both have this many.
+fn expect_candles(tab: BrowserTab, candles: Int) {
+  expect tab.count(css("#map .candle")) == candles and tab.count(css("#map .flame")) == candles
+  expect tab.has_text(css("#goal"), "Make {candles} new words")
+  expect tab.texts(css("#breath")) == ["0 of {candles} breaths"]
+  expect tab.count(css(".balloon")) - tab.count(css(".balloon.spare")) == candles
+}
+
+test "after a blast, One more candle lights a bigger cake and keeps the road" {
+  set_time_limit(120s)
+  tab = win_crumb_common(five_breaths)
+  expect buttons(tab) == ["Change the road", one_more, "Next party"]
+  expect tab.is_focused("Next party")
+  tab.click(one_more)
+  expect caption(tab) == "Another birthday! The cake has 6 candles now."
+  expect streets_drawn(tab) == five_breaths.size
+  expect_candles(tab, 6)
+  expect tab.count(css(".balloon")) == 7 and tab.count(css(".balloon.spare")) == 1
+}
+
+test "the road that won before speaks too early for the bigger cake, and its win stays" {
+  set_time_limit(120s)
+  tab = open_with_six_candles()
+  march_to_end(tab, "")
+  expect caption(tab) == "The B spoke too early, with 5 breaths for 6 candles. One candle wobbles."
+  expect buttons(tab) == ["Change the road"] and tab.count(css("#finale .flame")) == 6
+  expect tab.is_visible(role(:tab, "Crumb Common, won"))
+}
+
+test "a blast on the bigger cake is saved, and offers another candle" {
+  set_time_limit(120s)
+  tab = open_with_six_candles()
+  march_instead(tab, six_breaths)
+  expect caption(tab) == "LIMBO! With 6 breaths, the B blows out all 6 candles. Find 7 for a star."
+  expect tab.count(css("#finale .candle")) == 6 and tab.count(css("#finale .smoke")) == 6
+  expect tab.count(css(".flame")) == 0
+  expect tab.stored(:local, "blasts") == `{"breath_by_place":{"Crumb Common":6}}`
+  tab.click(one_more)
+  expect caption(tab) == "Another birthday! The cake has 7 candles now."
+  expect_candles(tab, 7)
+}
+
+test "a star on the bigger cake outlasts a reload, and the added candle doesn't" {
+  set_time_limit(120s)
+  tab = open_with_six_candles()
+  march_instead(tab, seven_breaths)
+  expect caption(tab) == "LIMBO! With 7 breaths, the B blows out all 6 candles. A star!"
+  tab.reload()
+  tab.click(role(:tab, "Crumb Common, won with a star"))
+  expect_candles(tab, 5)
+  march_to_end(tab, "")
+  expect caption(tab) == "LIMBO! With 7 breaths, the B blows out all 5 candles. A star!"
+}
+
+test "a cake grows by just one, which Undo and Rub out leave, and changing towns takes back" {
+  set_time_limit(120s)
+  tab = win_crumb_common(seven_breaths)
+  tab.click(one_more)
+  road = tab.attribute(css(".road"), "d")
+  expect_candles(tab, 6)
+  tab.click("Rub out")
+  expect_candles(tab, 6)
+  tab.click("Undo")
+  expect tab.attribute(css(".road"), "d") == road
+  expect_candles(tab, 6)
+  tab.click(role(:tab, "Gnome Green"))
+  expect_candles(tab, 6)
+  tab.click(role(:tab, "Crumb Common, won with a star"))
+  expect tab.attribute(css(".road"), "d") == road
+  expect_candles(tab, 5)
+}
+
+test "a surprise party's cake grows too, but only after a blast" {
+  set_time_limit(120s)
+  tab = open_surprise(3)
+  march_to_end(tab, "NENEEE")
+  expect caption(tab) == "The E spoke too early, with 2 breaths for 4 candles. One candle wobbles."
+  expect buttons(tab) == ["Change the road"]
+  tab.press("r")
+  march_to_end(tab, "NENEESWSEEN")
+  tab.click(one_more)
+  expect_candles(tab, 5)
+  expect tally(tab) == "1 win and 0 stars"
+  choose(tab, 8)
+  expect_candles(tab, 4)
+}
+
+test "a grand party's cake grows to 11, and Next party goes where it did" {
+  set_time_limit(120s)
+  tab = open_surprise(113)
+  march_to_end(tab, "SEESEEEENWWWNNWWNEEEEES")
+  for candles in 9..=11 {
+    if candles > 9 {
+      tab.click(one_more)
+      march_to_end(tab, "")
+    }
+
+    expect caption(tab)
+      == "DIET! With 11 breaths, the E blows out all {candles} candles. Find 12 for a star."
+    expect tab.count(css("#finale .candle")) == candles and tab.is_focused("Next party")
+  }
+
+  tab.click("Next party")
+  expect surprise_shown(tab) == 114
+}
+
+test "a cake never outgrows its town's biggest blast" {
+  set_time_limit(120s)
+  tab = win_crumb_common(seven_breaths)
+  for _ in 6..=7 {
+    tab.click(one_more)
+    march_to_end(tab, "")
+  }
+
+  expect caption(tab) == "LIMBO! With 7 breaths, the B blows out all 7 candles. A star!"
+  expect buttons(tab) == ["Change the road", "Next party"]
+
+  tab.click(role(:tab, "Little Knocking"))
+  march_to_end(tab, "NEEEESSWWSEE")
+  expect caption(tab) == "KIT! With 4 breaths, the K blows out all 4 candles. A star!"
+  expect buttons(tab) == ["Change the road", "Next party"]
+}
+
+test "no other ending offers a candle, even in a town that's been won" {
+  set_time_limit(120s)
+  tab = win_crumb_common(five_breaths)
+  for (directions, ending) in [
+    ("EESSSENNNEESWSSE", "must speak at the last booth"),
+    ("SSSEEE", "sit down"),
+    ("SEEESSENE", "still silent"),
+    ("EE", "run out of road"),
+  ] {
+    tab.press("r")
+    march_to_end(tab, directions)
+    expect caption(tab).contains(ending) and buttons(tab) == ["Change the road"]
+  }
+}
+
+test "a new candle clears the blue dots, and hints start again from the first booth" {
+  set_time_limit(120s)
+  tab = open_tab("/")
+  tab.click(role(:tab, "Crumb Common"))
+  for _ in 0..3 { tab.press("h") }
+  expect tab.count(css(".hint")) == 1
+  march_to_end(tab, seven_breaths)
+  tab.click(one_more)
+  expect tab.count(css(".hint")) == 0
+  tab.click("Hint")
+  expect caption(tab) == "Psst. The blue dots lead to LAMBS."
+}
+
+test "the birthday's caption stays until the player does something to the road" {
+  set_time_limit(120s)
+  (keys, after) = each(
+    ("down", "Keep the B silent until the last booth."),
+    ("down up", "The road reaches the cake. Ready to march!"),
+    ("up", "The road ends at the cake."),
+    ("ctrl+z", "Keep the B silent until the last booth."),
+    ("r", "Drag the crayon along the streets, through some booths, to the cake."),
+    ("r ctrl+z", "The road reaches the cake. Ready to march!"),
+    ("h", "The road reaches the cake. Ready to march!"),
+    ("m", "The road reaches the cake. Ready to march!"),
+  )
+
+  tab = open_with_six_candles()
+  for target in ["Mute", "How to play", "To the party", role(:tab, "Crumb Common, won")] {
+    tab.click(target)
+  }
+
+  expect caption(tab) == "Another birthday! The cake has 6 candles now."
+  for key in keys.words() { tab.press(key) }
+  if keys == "m" { tab.click("Stop") }
+  expect caption(tab) == after
+  expect_candles(tab, 6)
+}
+
+test "a candle belongs to its own tab, and adding it changes nothing that's saved" {
+  set_time_limit(120s)
+  (tab, other) = (win_crumb_common(five_breaths), open_tab("/"))
+  other.click(role(:tab, "Crumb Common, won"))
+  march_instead(other, seven_breaths)
+  saved = tab.stored_keys(:local).map(key => tab.stored(:local, key))
+  tab.click(one_more)
+  expect tab.stored_keys(:local).map(key => tab.stored(:local, key)) == saved
+
+  for it in [tab, other] { it.press("m") }
+  for it in [tab, other] { it.click("Skip ahead") }
+  expect caption(tab).contains("5 breaths for 6 candles")
+  expect caption(other).contains("all 5 candles")
+  expect tab.is_visible(role(:tab, "Crumb Common, won with a star"))
+}

@@ -1,8 +1,9 @@
 // "One more candle", as a player meets it.
-import test_tabs { BrowserTab, css, open_tab, role }
+import test_tabs { BrowserTab, css, open_blank_tab, open_tab, role }
 import ./helpers {
   caption, choose, march_to_end, open_surprise, streets_drawn, surprise_shown, tally,
 }
+import ./rules/parties { surprises }
 
 with test_tabs
 
@@ -223,4 +224,45 @@ test "a candle belongs to its own tab, and adding it changes nothing that's save
   expect caption(tab).contains("5 breaths for 6 candles")
   expect caption(other).contains("all 5 candles")
   expect tab.is_visible(role(:tab, "Crumb Common, won with a star"))
+}
+
+// The page hasn't had to scroll for them, either.
+fn expect_three_buttons_in_view(tab: BrowserTab, height: Int) {
+  expect buttons(tab) == ["Change the road", one_more, "Next party"]
+  expect not tab.overflows_horizontally(css("html")) and tab.bounding_box(css("h1")).y >= 0.0
+  for box in tab.bounding_boxes(css("#caption, .controls button")) {
+    expect box.y + box.height <= F64(height)
+  }
+}
+
+test "the caption and three buttons are in view, and the keyboard alone adds a candle" {
+  set_time_limit(120s)
+  (width, height) = each((390, 800), (1366, 650))
+  tab = open_tab("/")
+  tab.resize(width, height)
+  tab.click(role(:tab, "Crumb Common"))
+  march_to_end(tab, five_breaths)
+  expect_three_buttons_in_view(tab, height)
+  tab.press("shift+tab")
+  expect tab.is_focused(one_more)
+  tab.press("enter")
+  expect caption(tab) == "Another birthday! The cake has 6 candles now."
+  tab.press("down")
+  expect streets_drawn(tab) == five_breaths.size - 1
+  expect caption(tab) == "Keep the B silent until the last booth."
+}
+
+test "on a phone, the three buttons fit under a long invitation, and a tap adds a candle" {
+  set_time_limit(120s)
+  tab = open_blank_tab()
+  tab.add_touch_screen()
+  tab.resize(390, 800)
+  tab.store(:local, "last_surprise", "84")
+  tab.visit("/")
+  tab.click("Surprise parties")
+  party = surprises[83]
+  march_to_end(tab, party.solution)
+  expect_three_buttons_in_view(tab, 800)
+  tab.tap(one_more)
+  expect_candles(tab, party.birthday.candles + 1)
 }

@@ -24,4 +24,8 @@ p {
   .row { flex: 1; }
   button { flex: auto; padding-inline: 0.4rem; }
   button :global(svg) { display: none; }
+
+  /* A second row of buttons would be off the screen, so their labels take two lines instead. */
+  .closing { flex-wrap: nowrap; }
+  .closing button { padding-block: 0; line-height: 1.1; white-space: normal; }
 }

@@ -49,7 +49,7 @@ fn next_party() -> Int? {
 pub view Controls() {
   <div class="controls" tabindex="-1">
     <p id="caption" role="status" class.refused={game.refusal is not none}>{@caption}</p>
-    <div class="row">
+    <div class="row" class.closing={show.act == :over}>
       match show.act {
         :drawing => <DrawingButtons/>
         :over => <ClosingButtons/>

@@ -266,3 +266,26 @@ test "on a phone, the three buttons fit under a long invitation, and a tap adds 
   tab.tap(one_more)
   expect_candles(tab, party.birthday.candles + 1)
 }
+
+test "up to the biggest cake of all, each candle and flame stands clear of the next" {
+  set_time_limit(120s)
+  tab = open_surprise(113)
+  march_to_end(tab, surprises[112].star_route)
+  for candles in 10..=12 {
+    tab.click(one_more)
+    icing = tab.bounding_box(css(".icing"))
+    for part in [".candle", ".flame"] {
+      boxes = tab.bounding_boxes(css(part))
+      expect boxes.size == candles
+      for i, box in boxes {
+        expect icing.x < box.x and box.x + box.width < icing.x + icing.width
+        expect i == 0 or not box.overlaps(boxes[i - 1])
+      }
+    }
+
+    march_to_end(tab, "")
+  }
+
+  expect caption(tab) == "DUET! With 12 breaths, the E blows out all 12 candles. A star!"
+  expect buttons(tab) == ["Change the road", "Next party"]
+}

@@ -3,6 +3,11 @@ import ../art/sketch
 
 pub type Flames = burning | one_wobbling | blown_out
 
+// More than nine candles would run together, so they're drawn thinner and can still be counted.
+fn thickness(candles: Int) -> F64 {
+  if candles > 9 { 7.0 / F64(candles) } else { 1.0 }
+}
+
 pub view Cake(candles: Int, flames: Flames = :burning) {
   <g class="cake">
     <path class="plate" d="M-122 -4 Q0 -12 122 -4 Q112 10 0 10 Q-112 10 -122 -4 Z"/>
@@ -14,7 +19,8 @@ pub view Cake(candles: Int, flames: Flames = :burning) {
     />
     for i in 0..candles {
       x = (F64(i) + 0.5) / F64(candles) * 186.0 - 93.0
-      <g transform="translate({x.to_fixed(1)} -88) rotate({(sketch.wobble(i) * 4.0).to_fixed(1)})">
+      tilt = (sketch.wobble(i) * 4.0).to_fixed(1)
+      <g transform="translate({x.to_fixed(1)} -88) scale({thickness(candles)} 1) rotate({tilt})">
         <path class="candle {sketch.crayon(i * 3 + 4).name}" d="M-5 0 V-44 H5 V0 Z"/>
         if flames == :blown_out {
           <path class="smoke" style.animation-delay="{i * -370}ms" d="M0 -50 q-8 -10 0 -20 t0 -20"/>

@@ -1,7 +1,7 @@
 // "One more candle", as a player meets it.
 import test_tabs { BrowserTab, css, open_blank_tab, open_tab, role }
 import ./helpers {
-  caption, choose, march_to_end, open_surprise, streets_drawn, surprise_shown, tally,
+  caption, choose, march_to_end, open_surprise, streets_drawn, surprise_shown, tally, win_by_hints,
 }
 import ./rules/parties { surprises }
 
@@ -178,11 +178,19 @@ test "a new candle clears the blue dots, and hints start again from the first bo
   tab.click(role(:tab, "Crumb Common"))
   for _ in 0..3 { tab.press("h") }
   expect tab.count(css(".hint")) == 1
-  march_to_end(tab, seven_breaths)
+  march_to_end(tab, five_breaths)
   tab.click(one_more)
   expect tab.count(css(".hint")) == 0
   tab.click("Hint")
-  expect caption(tab) == "Psst. The blue dots lead to LAMBS."
+  expect caption(tab) == "Psst. The blue dots lead to JAMB."
+}
+
+test "following every hint blows out the bigger cake" {
+  set_time_limit(120s)
+  tab = open_with_six_candles()
+  tab.click("Rub out")
+  win_by_hints(tab, seven_breaths)
+  expect caption(tab) == "LIMBO! With 7 breaths, the B blows out all 6 candles. A star!"
 }
 
 test "the birthday's caption stays until the player does something to the road" {
@@ -194,7 +202,7 @@ test "the birthday's caption stays until the player does something to the road" 
     ("ctrl+z", "Keep the B silent until the last booth."),
     ("r", "Drag the crayon along the streets, through some booths, to the cake."),
     ("r ctrl+z", "The road reaches the cake. Ready to march!"),
-    ("h", "The road reaches the cake. Ready to march!"),
+    ("h", "Psst. The blue dots lead to JAMB."),
     ("m", "The road reaches the cake. Ready to march!"),
   )
 

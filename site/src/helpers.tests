@@ -91,3 +91,15 @@ pub fn tally(tab: BrowserTab) -> Text {
 pub fn streets_drawn(tab: BrowserTab) -> Int {
   (tab.attribute(css(".road"), "d") else panic("the road has no path")).count("Q")
 }
+
+// Asks for one hint after another, and draws as far as each one's dots.
+pub fn win_by_hints(tab: BrowserTab, directions: Str) {
+  while tab.is_enabled("Hint") {
+    tab.press("h")
+    dots = tab.attribute(css(".hint"), "d") else panic("the hint has no path")
+    draw(tab, directions[streets_drawn(tab)..dots.count("Q")])
+    expect tab.attribute(css(".road"), "d") == dots
+  }
+
+  march_to_end(tab, "")
+}

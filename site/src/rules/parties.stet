@@ -66,9 +66,11 @@ const does_every_party_start_silent: Bool = parties.all(party => {
 
 claim does_every_party_start_silent
 
-// The same party on another birthday.
+// The same party on another birthday. Its solution has just enough breath for the first cake, so
+// on a bigger one the hints follow the star's route.
 pub fn Party.with_candles(self, candles: Int) -> Party {
-  Party { ..self, birthday: Birthday { ..@birthday, candles } }
+  solution = if candles > @birthday.candles { @star_route } else { @solution }
+  Party { ..self, birthday: Birthday { ..@birthday, candles }, solution }
 }
 
 // A cake grows from its first size, for as long as some road has breath enough for it.

@@ -60,7 +60,13 @@ test "the first party is the one in the brief" {
 }
 
 test "each hint passes one more booth, and following them all wins" {
-  party = parties[each(0..parties.size)]
+  first = parties[each(0..parties.size)]
+  for candles in first.birthday.candles..=first.most_breath {
+    follow_hints(first.with_candles(candles))
+  }
+}
+
+fn follow_hints(party: Party) {
   var road = Road(party.town), booths = 0
   while not road.reaches_cake() {
     booths += 1

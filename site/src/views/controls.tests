@@ -1,22 +1,10 @@
-import test_tabs { BrowserTab, css, open_blank_tab, role }
+import test_tabs { css, open_blank_tab, role }
 import ../helpers {
-  caption, choose, draw, march_to_end, open_surprise, streets_drawn, surprise_shown, tally,
+  caption, choose, march_to_end, open_surprise, streets_drawn, surprise_shown, tally, win_by_hints,
 }
 import ../rules/parties { Party, surprises }
 
 with test_tabs
-
-// Asks for one hint after another, and draws as far as each one's dots.
-fn win_by_hints(tab: BrowserTab, party: Party) {
-  while tab.is_enabled("Hint") {
-    tab.press("h")
-    dots = tab.attribute(css(".hint"), "d") else panic("the hint has no path")
-    draw(tab, party.solution[streets_drawn(tab)..dots.count("Q")])
-    expect tab.attribute(css(".road"), "d") == dots
-  }
-
-  march_to_end(tab, "")
-}
 
 fn saved_wins(won: [Party]) -> Text {
   pairs = won.map(party => "\"{party.place}\":{party.birthday.candles}")
@@ -26,12 +14,12 @@ fn saved_wins(won: [Party]) -> Text {
 test "Next party goes round from 120, past the numbers that are won" {
   set_time_limit(120s)
   tab = open_surprise(1)
-  win_by_hints(tab, surprises[0])
+  win_by_hints(tab, surprises[0].solution)
   tab.click("Next party")
   expect surprise_shown(tab) == 2
-  win_by_hints(tab, surprises[1])
+  win_by_hints(tab, surprises[1].solution)
   choose(tab, 120)
-  win_by_hints(tab, surprises[119])
+  win_by_hints(tab, surprises[119].solution)
   tab.click("Next party")
   expect surprise_shown(tab) == 3 and tab.count(css("[role=tab] .waiting")) == 8
   expect tally(tab) == "3 wins and 0 stars" and tab.stored(:local, "last_surprise") == "3"

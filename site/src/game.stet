@@ -86,6 +86,9 @@ pub fn give_hint() {
 }
 
 pub fn add_candle() {
+  // So it can't take away a win, a star or a saved road.
+  claim never uses Storage.set
+
   show.close()
   @hints_given = 0
   @book.add_candle()

@@ -32,6 +32,13 @@ pub type Sketchbook {
   claim every road in @earlier_roads { belongs_to(road, @party_number) }
   claim every number, road in @roads_elsewhere { belongs_to(road, number) }
 
+  // The cake is never smaller than it first was, and never grows past the town's biggest blast.
+  claim @added_candles >= 0
+  claim if @added_candles > 0 {
+    parties[@party_number].birthday.candles + @added_candles <= parties[@party_number].most_breath
+  }
+  claim every method except [add_candle, open_party] { @added_candles == old @added_candles }
+
 spec fn belongs_to(road: Road, party_number: Int) -> Bool {
   0 <= party_number < parties.size and identical(road.town, parties[party_number].town)
 }
@@ -45,21 +52,30 @@ spec fn holds(book: Sketchbook, party_number: Int, road: Road) -> Bool {
 }
 
 pub fn Sketchbook.new(party_number: Int, saved: Str = "") -> Sketchbook {
+  claim result.added_candles == 0
+
   Sketchbook { party_number, road: redraw(party_number, saved) }
 }
 
 // The open party, with its cake as it is now.
 pub fn Sketchbook.party(self) -> Party {
+  claim result.birthday.candles == parties[@party_number].birthday.candles + @added_candles
+  claim result.place == parties[@party_number].place
+
   first = parties[@party_number]
   first.with_candles(first.birthday.candles + @added_candles)
 }
 
 pub fn Sketchbook.can_add_candle(self) -> Bool {
+  claim result == (@party().birthday.candles < parties[@party_number].most_breath)
+
   parties[@party_number].allows_candles(@party().birthday.candles + 1)
 }
 
 pub fn Sketchbook.add_candle(edit self) {
   require @can_add_candle()
+  claim @added_candles == old @added_candles + 1 and @party_number == old @party_number
+  claim identical(@road, old @road) and identical(@roads_elsewhere, old @roads_elsewhere)
 
   @settle()
   @added_candles += 1
@@ -74,7 +90,7 @@ fn redraw(party_number: Int, saved: Str) -> Road {
 
 // Each town keeps its road while another is open. The saved directions are for its first visit.
 pub fn Sketchbook.open_party(edit self, number: Int, saved: Str = "") {
-  claim @party_number == number
+  claim @party_number == number and @added_candles == 0
   claim holds(self, old @party_number, old @road)
   claim every other, road in old @roads_elsewhere {
     other == old @party_number or holds(self, other, road)

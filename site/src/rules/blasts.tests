@@ -22,3 +22,13 @@ test "a bigger cake takes a bigger blast, and a cake that's been shrunk can't be
     expect (Blast.along(party, seven_breaths)?.breath == 7) == by_seven
   }
 }
+
+test "in every town, each cake that it can grow to is won in the town's own name" {
+  set_time_limit(120s)
+  for first in parties {
+    for candles in first.birthday.candles..=first.most_breath {
+      party = first.with_candles(candles)
+      expect Blast.along(party, party.winning_road())?.party.place == first.place
+    }
+  }
+}

@@ -43,6 +43,19 @@ fn is_solved(party: Party) -> Bool {
   parade.march(party.birthday, party.winning_road()).ending == :blast
 }
 
+// The same goes for each cake that a party's can grow to.
+const can_every_cake_be_blown_out: Bool = parties.all(is_every_cake_solved)
+
+claim can_every_cake_be_blown_out
+
+fn is_every_cake_solved(party: Party) -> Bool {
+  for candles in party.birthday.candles..=party.most_breath {
+    if not is_solved(party.with_candles(candles)) { return false }
+  }
+
+  true
+}
+
 const can_every_star_be_earned: Bool = parties.all(earns_its_star)
 
 claim can_every_star_be_earned
@@ -69,6 +82,10 @@ claim does_every_party_start_silent
 // The same party on another birthday. Its solution has just enough breath for the first cake, so
 // on a bigger one the hints follow the star's route.
 pub fn Party.with_candles(self, candles: Int) -> Party {
+  claim result.birthday == Birthday { ..@birthday, candles }
+  claim result.place == @place and result.most_breath == @most_breath
+  claim identical(result.town, @town)
+
   solution = if candles > @birthday.candles { @star_route } else { @solution }
   Party { ..self, birthday: Birthday { ..@birthday, candles }, solution }
 }
@@ -80,6 +97,12 @@ pub fn Party.allows_candles(self, candles: Int) -> Bool {
 
 // Whether this is one of the game's parties, with its first cake or one that it can grow to.
 pub fn Party.is_in_game(self) -> Bool {
+  claim if result {
+    any first in parties {
+      first.place == @place and first.town == @town and first.birthday.candles <= @birthday.candles
+    }
+  }
+
   candles = @birthday.candles
   parties.any(first => first.allows_candles(candles) and first.with_candles(candles) == self)
 }

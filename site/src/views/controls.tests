@@ -72,7 +72,7 @@ test "until all eight towns are won, Great Knocking leads back to one that was s
   expect tab.texts(css("h2")) == ["Gnome Green"]
 }
 
-test "the longest caption fits a laptop's screen beside both buttons" {
+test "the longest caption fits a laptop's screen with its buttons" {
   set_time_limit(120s)
   tab = open_surprise(1)
   tab.resize(1366, 650)

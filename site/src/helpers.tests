@@ -1,5 +1,6 @@
 // Steps and questions that the page tests share.
 import test_tabs { BrowserTab, css, open_blank_tab }
+import ./art/sketch { Point }
 
 // The first town has five columns and four rows. These are where they are, give or take a wobble.
 const columns = [88.0, 294.0, 500.0, 706.0, 912.0]
@@ -102,4 +103,30 @@ pub fn win_by_hints(tab: BrowserTab, directions: Str) {
   }
 
   march_to_end(tab, "")
+}
+
+pub fn open_touch_screen(width: Int, height: Int) -> BrowserTab {
+  tab = open_blank_tab()
+  tab.add_touch_screen()
+  tab.resize(width, height)
+  tab.visit("/")
+  tab
+}
+
+// The compass directions of the road that's drawn, in any town.
+pub fn directions_drawn(tab: BrowserTab) -> Text {
+  path = tab.attribute(css(".road"), "d") else panic("the road has no path")
+  points = path.split('Q').list().map(piece => {
+    [.., x, y] = piece.words().list().filter_map(it => it.to_float())
+      else panic("the path has another form")
+    Point { x, y }
+  })
+
+  var initials = ""
+  for i in 1..points.size {
+    Point { x, y } = points[i] - points[i - 1]
+    initials.add(if x.abs() > y.abs() { if x > 0.0 { "E" } else { "W" } } else if y > 0.0 { "S" } else { "N" })
+  }
+
+  initials
 }

@@ -117,15 +117,23 @@ pub fn open_touch_screen(width: Int, height: Int) -> BrowserTab {
 pub fn directions_drawn(tab: BrowserTab) -> Text {
   path = tab.attribute(css(".road"), "d") else panic("the road has no path")
   points = path.split('Q').list().map(piece => {
-    [.., x, y] = piece.words().list().filter_map(it => it.to_float())
-      else panic("the path has another form")
+    [.., x, y] =
+      piece.words().list().filter_map(it => it.to_float()) else panic("the path has another form")
     Point { x, y }
   })
 
   var initials = ""
   for i in 1..points.size {
     Point { x, y } = points[i] - points[i - 1]
-    initials.add(if x.abs() > y.abs() { if x > 0.0 { "E" } else { "W" } } else if y > 0.0 { "S" } else { "N" })
+    initials.add(
+      if x.abs() > y.abs() {
+        if x > 0.0 { "E" } else { "W" }
+      } else if y > 0.0 {
+        "S"
+      } else {
+        "N"
+      }
+    )
   }
 
   initials

@@ -1,5 +1,5 @@
 // What's pressed is what the player gets, by finger or by mouse, in any window.
-import test_tabs { css, open_tab, role }
+import test_tabs { css, open_tab, role, wait }
 import ./helpers { draw, ninth_flag, open_touch_screen }
 import ./rules/parties { eight_towns }
 
@@ -10,6 +10,7 @@ test "a tap on any control does all that a click does, and leaves the keys doing
   (width, height) = each((320, 568), (844, 390), (1024, 768))
   (by_finger, by_mouse) = (open_touch_screen(width, height), open_tab("/", browser: "desk"))
   by_mouse.resize(width, height)
+  for tab in [by_finger, by_mouse] { tab.set_frame_rate(5) }
 
   // Each control comes with what the arrow keys then try to draw.
   var tour: List<(Text, Text)> = [
@@ -29,6 +30,8 @@ test "a tap on any control does all that a click does, and leaves the keys doing
   }
 
   for (control, directions) in tour {
+    // Any sooner, and a tap on the button that took another's place is dropped as a double tap.
+    wait(600ms)
     by_finger.tap(control)
     by_mouse.click(control)
     for tab in [by_finger, by_mouse] { draw(tab, directions) }

@@ -9,7 +9,9 @@ import ./pennant { Pennant, describe }
 const ninth_flag: Int = eight_towns.size
 const flags: List<Int> = List.filled_by(ninth_flag + 1, i => i)
 
-// A click passes the focus on to the picture, so that the arrow keys draw there.
+// A click or a tap passes the focus on to the picture, so that the arrow keys draw there. That can
+// scroll the page, so it waits for mouseup. A finger's pointerup comes before the browser has
+// decided which flag was tapped.
 pub view PartyTabs() {
   <tabs.Tabs
     id="parties"
@@ -17,7 +19,7 @@ pub view PartyTabs() {
     items={flags}
     selected={if game.surprise is none { game.party_number } else { ninth_flag }}
     on.select={if value == ninth_flag { game.open_surprises() } else { game.open_party(value) }}
-    on.pointerup={Window.focus("stage")}
+    on.mouseup={Window.focus("stage")}
     on.keydown={if event.key is "ArrowLeft" | "ArrowRight" { event.stop_propagation() }}
   >
     view label(number) { <Flag number={number}/> }

@@ -1,9 +1,28 @@
 // What's pressed is what the player gets, by finger or by mouse, in any window.
-import test_tabs { css, open_tab, role, wait }
-import ./helpers { draw, ninth_flag, open_touch_screen }
-import ./rules/parties { eight_towns }
+import test_tabs { BrowserTab, css, open_tab, role, wait }
+import ./art/layout
+import ./art/sketch { Point }
+import ./helpers { directions_drawn, draw, ninth_flag, open_surprise, open_touch_screen }
+import ./rules/parties { Party, eight_towns, surprises }
+import ./rules/road { Road }
 
 with test_tabs
+
+const map: Text = css("#map")
+const crumb_common: Party = eight_towns[1]
+const party_113: Party = surprises[112]
+const long_road_in_113 = "SEESEEEENWWWNNWWNEEESENES"
+
+// Where in the picture these directions lead to.
+fn corner_after(party: Party, directions: Str) -> Point {
+  road = Road.following(party.town, directions) else panic("there's no such road")
+  layout.position(party.town, road.end())
+}
+
+// One pixel of the screen, in the picture's units.
+fn pixel(tab: BrowserTab) -> F64 { layout.width / tab.bounding_box(map).width }
+
+fn scroll_to_foot(tab: BrowserTab) { tab.scroll_by(css(".controls"), 0.0, 5000.0) }
 
 test "a tap on any control does all that a click does, and leaves the keys doing the same" {
   set_time_limit(240s)
@@ -39,4 +58,45 @@ test "a tap on any control does all that a click does, and leaves the keys doing
     expect by_finger.texts(css("button")) == by_mouse.texts(css("button"))
     expect by_finger.stored(:local, "roads") == by_mouse.stored(:local, "roads")
   }
+}
+
+test "at the foot of the page, a finger goes back to a corner and draws on from it" {
+  set_time_limit(120s)
+  road = each("SSS", "SSSENN")
+  tab = open_touch_screen(390, 800)
+  tab.tap(role(:tab, "Crumb Common"))
+  draw(tab, "SSSENNNESSSENNNEESWSSEN")
+  scroll_to_foot(tab)
+  (before, corner) = (tab.bounding_box(map), corner_after(crumb_common, "SSS"))
+  tab.finger_down(map, corner.x, corner.y)
+  tab.finger_move(map, corner.x + pixel(tab), corner.y)
+  expect tab.bounding_box(map) == before
+  for streets in 4..=road.size {
+    next = corner_after(crumb_common, road[..streets])
+    tab.finger_move(map, next.x, next.y)
+    expect tab.bounding_box(map) == before
+  }
+
+  tab.finger_up()
+  expect directions_drawn(tab) == road
+  tab.reload()
+  tab.tap(role(:tab, "Crumb Common"))
+  expect directions_drawn(tab) == road
+}
+
+test "at the foot of the page, a mouse goes back to a corner and adds no street" {
+  set_time_limit(120s)
+  tab = open_surprise(113)
+  tab.resize(1366, 650)
+  draw(tab, long_road_in_113)
+  scroll_to_foot(tab)
+  (before, corner) = (tab.bounding_box(map), corner_after(party_113, "SEESE"))
+  tab.point_at(map, corner.x, corner.y)
+  tab.pointer_down()
+  tab.point_at(map, corner.x + pixel(tab), corner.y)
+  expect tab.bounding_box(map) == before
+  tab.pointer_up()
+  expect directions_drawn(tab) == "SEESE"
+  tab.click("Undo")
+  expect directions_drawn(tab) == long_road_in_113
 }

@@ -2,7 +2,9 @@
 import test_tabs { BrowserTab, css, open_tab, role, wait }
 import ./art/layout
 import ./art/sketch { Point }
-import ./helpers { directions_drawn, draw, ninth_flag, open_surprise, open_touch_screen }
+import ./helpers {
+  directions_drawn, draw, march_to_end, ninth_flag, open_surprise, open_touch_screen,
+}
 import ./rules/parties { Party, eight_towns, surprises }
 import ./rules/road { Road }
 
@@ -99,4 +101,71 @@ test "at the foot of the page, a mouse goes back to a corner and adds no street"
   expect directions_drawn(tab) == "SEESE"
   tab.click("Undo")
   expect directions_drawn(tab) == long_road_in_113
+}
+
+// A finger and a mouse take the same steps, so that one test can try both.
+type Hand = finger | mouse
+
+fn Hand.press(self, tab: BrowserTab, at: Point) {
+  if self == :finger { return tab.finger_down(map, at.x, at.y) }
+  tab.point_at(map, at.x, at.y)
+  tab.pointer_down()
+}
+
+fn Hand.move(self, tab: BrowserTab, to: Point) {
+  if self == :finger { tab.finger_move(map, to.x, to.y) } else { tab.point_at(map, to.x, to.y) }
+}
+
+fn Hand.let_go(self, tab: BrowserTab) {
+  if self == :finger { tab.finger_up() } else { tab.pointer_up() }
+}
+
+const windows: List<(Hand, Int, Int)> = [
+  (:finger, 320, 568), (:finger, 390, 800), (:finger, 1024, 600),
+  (:mouse, 700, 900), (:mouse, 960, 600), (:mouse, 1366, 650),
+]
+
+// The notebook, the caption, the buttons and a notice can each change as the map is pressed.
+type Scene = drawing | after_a_parade | storage_full
+
+test "whatever a drag changes on the page, the map stays still, and the road follows the hand" {
+  set_time_limit(240s)
+  (hand, width, height) = windows[each(0..windows.size)]
+  tab = open_surprise(113)
+  tab.resize(width, height)
+  draw(tab, long_road_in_113[..22])
+  for scene in Scene.all {
+    if scene == :after_a_parade { march_to_end(tab, "") }
+    tab.set_storage_full(scene == :storage_full)
+
+    // This scrolls back from the foot only if the corner is out of the window.
+    scroll_to_foot(tab)
+    corner = corner_after(party_113, "SEES")
+    tab.point_at(map, corner.x, corner.y)
+    before = tab.bounding_box(map)
+    hand.press(tab, corner)
+    for road in ["SEES", "SEE", "SEES", "SEESEEEE"] {
+      hand.move(tab, corner_after(party_113, road) + Point { x: 3.0 })
+      expect tab.bounding_box(map) == before and directions_drawn(tab) == road
+    }
+
+    // The next press is aimed at the map as it is now.
+    hand.let_go(tab)
+    expect tab.bounding_box(map) == before
+    tab.press("ctrl+z")
+  }
+}
+
+test "at the foot of the page, Undo and Rub out stay where they are, to be pressed again" {
+  set_time_limit(120s)
+  (width, height) = each((390, 800), (1366, 650))
+  tab = open_surprise(113)
+  tab.resize(width, height)
+  draw(tab, long_road_in_113[..22])
+  scroll_to_foot(tab)
+  before = tab.bounding_box("Undo")
+  for button in ["Undo", "Undo", "Undo", "Rub out"] {
+    tab.click(button)
+    expect tab.bounding_box("Undo") == before
+  }
 }

@@ -26,6 +26,10 @@
 }
 
 html, body { background: var(--desk); color: var(--ink); }
+
+/* A scrollbar that came as the notebook grew would move the map in the middle of a drag. */
+html { scrollbar-gutter: stable; }
+
 svg { stroke-linecap: round; stroke-linejoin: round; }
 
 button:not([role="tab"], .plain) {

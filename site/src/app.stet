@@ -1,4 +1,5 @@
 // The K Would Like a Word: draw a parade route that lets a silent letter save up its breath.
+import browser
 import icons { Icon }
 import widgets/tabs
 import widgets/tooltips
@@ -34,7 +35,21 @@ claim never uses Storage.set except [
 ]
 
 view Page() {
-  <main on.keydown={keys.press(event)}>
+  // A press can shorten the notebook or the caption. If the page then ended above the window's foot,
+  // the browser would scroll it under the pointer. So it stays long enough for where it was pressed.
+  var scrolled_at_press = 0.0
+
+  task fit_page_to_new_party {
+    restart on game.party_number
+
+    @scrolled_at_press = 0.0
+  }
+
+  <main
+    style.min-height="calc(100dvh + {@scrolled_at_press}px)"
+    on.pointerdown={@scrolled_at_press = window.scroll_y}
+    on.keydown={keys.press(event)}
+  >
     <header>
       <Title/>
       <PartyTabs/>

@@ -24,6 +24,30 @@ fn corner_after(party: Party, directions: Str) -> Point {
 // One pixel of the screen, in the picture's units.
 fn pixel(tab: BrowserTab) -> F64 { layout.width / tab.bounding_box(map).width }
 
+// Pointing at the map itself would first scroll all of it into view, so this goes by the page.
+fn point_mouse(tab: BrowserTab, at: Point) {
+  (picture, page) = (tab.bounding_box(map), tab.bounding_box(css("main")))
+  on_page = Point { x: picture.x - page.x, y: picture.y - page.y } + at / pixel(tab)
+  tab.point_at(css("main"), on_page.x, on_page.y)
+}
+
+// A finger and a mouse take the same steps, so that one test can try both.
+type Hand = finger | mouse
+
+fn Hand.press(self, tab: BrowserTab, at: Point) {
+  if self == :finger { return tab.finger_down(map, at.x, at.y) }
+  point_mouse(tab, at)
+  tab.pointer_down()
+}
+
+fn Hand.move(self, tab: BrowserTab, to: Point) {
+  if self == :finger { tab.finger_move(map, to.x, to.y) } else { point_mouse(tab, to) }
+}
+
+fn Hand.let_go(self, tab: BrowserTab) {
+  if self == :finger { tab.finger_up() } else { tab.pointer_up() }
+}
+
 fn scroll_to_foot(tab: BrowserTab) { tab.scroll_by(css(".controls"), 0.0, 5000.0) }
 
 test "a tap on any control does all that a click does, and leaves the keys doing the same" {
@@ -93,31 +117,13 @@ test "at the foot of the page, a mouse goes back to a corner and adds no street"
   draw(tab, long_road_in_113)
   scroll_to_foot(tab)
   (before, corner) = (tab.bounding_box(map), corner_after(party_113, "SEESE"))
-  tab.point_at(map, corner.x, corner.y)
-  tab.pointer_down()
-  tab.point_at(map, corner.x + pixel(tab), corner.y)
+  Hand.mouse.press(tab, corner)
+  Hand.mouse.move(tab, corner + Point { x: pixel(tab) })
   expect tab.bounding_box(map) == before
   tab.pointer_up()
   expect directions_drawn(tab) == "SEESE"
   tab.click("Undo")
   expect directions_drawn(tab) == long_road_in_113
-}
-
-// A finger and a mouse take the same steps, so that one test can try both.
-type Hand = finger | mouse
-
-fn Hand.press(self, tab: BrowserTab, at: Point) {
-  if self == :finger { return tab.finger_down(map, at.x, at.y) }
-  tab.point_at(map, at.x, at.y)
-  tab.pointer_down()
-}
-
-fn Hand.move(self, tab: BrowserTab, to: Point) {
-  if self == :finger { tab.finger_move(map, to.x, to.y) } else { tab.point_at(map, to.x, to.y) }
-}
-
-fn Hand.let_go(self, tab: BrowserTab) {
-  if self == :finger { tab.finger_up() } else { tab.pointer_up() }
 }
 
 const windows: List<(Hand, Int, Int)> = [
@@ -138,7 +144,7 @@ test "whatever a drag changes on the page, the map stays still, and the road fol
     if scene == :after_a_parade { march_to_end(tab, "") }
     tab.set_storage_full(scene == :storage_full)
 
-    // This scrolls back from the foot only if the corner is out of the window.
+    // Pointing scrolls back from the foot only as far as it takes to show the map.
     scroll_to_foot(tab)
     corner = corner_after(party_113, "SEES")
     tab.point_at(map, corner.x, corner.y)
@@ -168,4 +174,14 @@ test "at the foot of the page, Undo and Rub out stay where they are, to be press
     tab.click(button)
     expect tab.bounding_box("Undo") == before
   }
+}
+
+test "the next party's page is only as long as it needs to be" {
+  set_time_limit(120s)
+  tab = open_touch_screen(390, 800)
+  march_to_end(tab, eight_towns[0].solution)
+  scroll_to_foot(tab)
+  tab.tap("Next party")
+  notebook = tab.bounding_box(css(".notebook"))
+  expect tab.texts(css("h2")) == ["Crumb Common"] and notebook.y + notebook.height > 780.0
 }

@@ -52,8 +52,9 @@ pub fn open_surprises() {
 pub fn begin_stroke(pointer: Int, at: Point) {
   // A second finger doesn't take the crayon from the first.
   if @book.stroke is some(held) and held.pointer != pointer { return }
+  shows_arrows = show.act == :drawing
   show.close()
-  change_road(it => it.begin_stroke(pointer, at))
+  change_road(it => it.begin_stroke(pointer, at, shows_arrows: shows_arrows))
 }
 
 pub fn move_stroke(pointer: Int, to: Point) {

@@ -214,3 +214,11 @@ test "in every town, a press at the road's end is never taken for one on an arro
     }
   }
 }
+
+test "a drag sideways from an arrow keeps its street, and goes on from the next corner" {
+  var book = Sketchbook(1)
+  hand = points_on_arrow(book.road, :south)[each(0..4)]
+  book.begin_stroke(1, hand)
+  book.move_stroke(hand + Point { x: 330.0 })
+  expect book.road.directions() == "SEE"
+}

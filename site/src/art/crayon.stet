@@ -6,8 +6,9 @@ import ./sketch { Point }
 pub const tilt_degrees = 32.0
 pub const length = 80.0
 
-// A press this near to the line down its middle is on the crayon.
-const reach = 14.0
+// A press this near to the line down its middle is on the crayon. Any more would take in the tail
+// of an arrow.
+const reach = 13.0
 
 // Its tip is at the end of the road, but keeps off a booth's sign.
 pub fn resting_tip(road: Road) -> Point {

@@ -1,9 +1,9 @@
 // The road, and the crayon that draws it.
+import ../art/arrows
 import ../art/crayon
 import ../art/layout { position }
 import ../art/sketch { Point }
 import ../rules/road { Road }
-import ../rules/town { Heading }
 
 fn first_coat(points: [Point]) -> Text { sketch.line_through(points, 9.0) }
 
@@ -27,15 +27,11 @@ pub view Hint(road: Road) {
   <path class="hint" d={first_coat(road.corners.map(it => position(road.town, it)))}/>
 }
 
-// An arrow on each street that the road can take next.
 pub view Openings(road: Road) {
-  live end = position(road.town, road.end())
-
-  for heading in Heading.all if road.refusal(road.end().toward(heading)) is none {
-    at = @end.part_way_to(position(road.town, road.end().toward(heading)), 0.48)
+  for arrow in arrows.ahead_of(road) {
     <path
       class="opening"
-      transform="translate({at.svg()}) rotate({Int(heading) * 90})"
+      transform="translate({arrow.middle.svg()}) rotate({Int(arrow.heading) * 90})"
       d="M-9 5 L0 -6 L9 5"
     />
   }

@@ -170,3 +170,15 @@ test "the hints lead through at least 50 words that the eight towns don't have, 
     dictionary.entries.filter(it => hinted.has(it.spelling) and not old_words.has(it.spelling))
   expect fresh.size >= 50 and Host.all.all(host => fresh.any(entry => entry.host == host))
 }
+
+test "KNOWNS earns a breath in the five parties that reach it, whose stars take no more for it" {
+  set_time_limit(120s)
+  var stars = List<(Int, Int)>()
+  for i, party in surprises {
+    if party.birthday.host != :k { continue }
+    stops = every_parade(party).flat_map(it => it.stops).filter(stop => stop.word == "KNOWNS")
+    if stops.any(stop => stop.effect == :breath) { stars.push((i + 1, party.most_breath)) }
+  }
+
+  expect stars == [(45, 8), (50, 7), (56, 7), (70, 8), (108, 11)]
+}

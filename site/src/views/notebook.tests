@@ -1,5 +1,5 @@
 import test_tabs { BrowserTab, becomes_true, css, open_tab }
-import ../helpers { draw, march_to_end, to_kit }
+import ../helpers { caption, draw, march_to_end, open_surprise, to_kit }
 
 with test_tabs
 
@@ -27,4 +27,20 @@ test "an old word and nonsense are marked, and neither gives a breath" {
   march_to_end(tab, "NEESESWS")
   expect lines(tab)[1..] == ["KNEW “nyoo” +1 breath", "KNEW “nyoo” not new", "KEW nonsense"]
   expect tab.is_visible("1 of 4 breaths")
+}
+
+test "KNOWNS is a word, and earns a breath" {
+  tab = open_surprise(50)
+  march_to_end(tab, "ESENNE")
+  expect caption(tab) == "KNOWNS has run out of road. Draw on to the cake."
+  expect tab.is_visible("3 of 6 breaths")
+  expect lines(tab).filter(line => line.ends_with("+1 breath"))
+    == ["KNOTS “nots” +1 breath", "KNOWS “nohz” +1 breath", "KNOWNS “nohnz” +1 breath"]
+}
+
+test "the marchers go on past KNOWNS, and sit down for the nonsense beyond it" {
+  tab = open_surprise(56)
+  march_to_end(tab, "SESENNESSEENW")
+  expect caption(tab) == "Nobody here has heard of KNOWNL. The marchers sit down in the road."
+  expect tab.is_visible("4 of 6 breaths")
 }

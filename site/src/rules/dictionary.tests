@@ -81,3 +81,21 @@ test "no word is accepted if its pronunciation is missing, has lost its start or
 test "no spelling is both a word and nonsense, even at different letters' parties" {
   expect entries.filter(entry => nonsense.spellings.has(entry.spelling)) == []
 }
+
+// Each of these looks like a word with a regular ending, so it needs a reason to be nonsense.
+const endings_of_past_tenses: List<Text> = ["BUILTS", "GAVED", "KNEWS", "MADES", "WROTER", "WROTES"]
+const wrong_past_tenses: List<Text> = ["TAKED", "WRITED"]
+const endings_of_adjectives: List<Text> = ["NIGHS", "SAMES"]
+
+test "a word with a regular ending added isn't called nonsense without a reason" {
+  var regular = List<Text>()
+  for entry in entries {
+    word = entry.spelling
+    if word.ends_with("S") or word.ends_with("ED") { continue }
+    endings = if word.ends_with("E") { "SDR" } else { "S" }
+    for ending in endings.chars { regular.push("{word}{ending}") }
+  }
+
+  expect regular.filter(it => nonsense.spellings.has(it)).sorted()
+    == (endings_of_past_tenses + wrong_past_tenses + endings_of_adjectives).sorted()
+}

@@ -20,25 +20,25 @@ const read_through = """
   HUSTLEDS HUSTLEH HUSTLERD HUSTLESD HUSTLESS HUTLE HUTLED HUTLER IGH IGHT IGN JAMBSS JIMB JIMBS
   KEAD KEADS KEE KEED KEES KEW KLIGHT KNEA KNEADL KNEAL KNEB KNEBS KNEEDL KNEEDS KNEELD KNEELL
   KNEELSS KNEEN KNEESL KNEESN KNEESS KNELW KNEO KNEOD KNEOL KNEOLS KNEOS KNESW KNET KNETS KNEWD
-  KNEWL KNEWLS KNEWN KNEWS KNIB KNIBS KNIGH KNIGHS KNITD KNITL KNITN KNITSD KNITSS KNIW KNIWN KNIWS
-  KNOAD KNOBD KNOBN KNOBSD KNOBSS KNOE KNOEN KNOES KNOTD KNOTL KNOTN KNOTSD KNOTSS KNOWD KNOWL
-  KNOWND KNOWNS KNOWSN KNOWSS KNUGHT KNWAD KOT KOTS KOW KOWS KSEE KSEEL KSEW KSIGHT KSIT KSITS KSOB
-  KSOBS KSOT KSOTS KSOW KSOWS LAFE LAFES LAGE LAKEN LAKENS LAMBSS LAPE LAPES LICEN LIGET LIGH LIGHS
-  LIGNT LIMBSO LIMBSS LIPE LLIGHT LUGHT LUGHTS MADES MAME MHLE MICEN MIE MIGET MIGH MIGHS MIGNT
-  MIGST MILET MINEN MINET MUGHT NACE NACES NAFE NALE NATE NBOUGHT NBROUGHT NFOUGHT NHTE NIGE NIGET
-  NIGHS NIGHTH NIGN NNOUGHT NOUGH NROUGHT NUGH NUGHT NUGHTS NWROUGHT OUGAT OUGH OUGHTT PAE PAKE
-  PAKES PAPE PCANE PHE PIET PIME QUIDE QUIDES QUILD QUILDS QUILE QUISE QUISES RAGUE RAGUES RAME RANE
-  RICEN RICET RIE RIGET RIGH RIGHS RIGNT RINE RLIGHT ROGUESS ROLUE ROUGHT RSUSTLE RSUSTLED RUDTLE
-  RUDTLED RUDTLER RUGHT RUGHTS RURTLE RURTLED RUSTE RUSTER RUSTERS RUSTES RUSTLEB RUSTLEBS RUSTLEDD
-  RUSTLEDR RUSTLEDRS RUSTLEDS RUSTLEH RUSTLEHS RUSTLERD RUSTLERR RUSTLESD RUSTLESR RUTLE RUTLED
-  RUTLER SACE SAE SAFEO SAFET SALEO SAMEO SAMES SAMET SAPE SAVEO SAVET SBONE SBOUGHT SDOUGH SEIGHT
-  SFIGHT SFLIGHT SFOUGHT SHHNE SHNE SIDET SIE SIFE SIGE SIGES SIGET SIGHH SIGHN SIGHSS SIGHTH SIGHTN
-  SIGNH SIGNT SIGNTS SIGSS SIGST SIGTS SILE SIME SIVE SLIGET SLIGH SLIGHS SLUGHT SNOUGHT SODE SOMET
-  SOUGAT SRIGHT SROUGHT SSOUGHT STNE STOE SUGH SUGHS SUGHT SUGHTS SUGN SUGNS SUSTLE SUSTLED SUSTLES
-  TACE TACES TAE TAFE TAGE TAKED TALEO TANE TAVE TAVES THLE THNE TIDET TIET TIFE TIPE TIVE TOB TOBS
-  TOMBO TOMBOS USTLE USTLED USTLES VOGUESS VOLUE WACE WACES WAEST WAESTS WAFE WAFES WAITE WAITES
-  WAITHE WAITHED WAITHES WAME WAOTE WAPE WAPES WHEST WHESTS WHITHE WHITHES WHOTE WITE WITES WOBS
-  WOMBO WOMBOS WOMBSS WOTE WOUGHT WRAAK WRAAKS WRCCK WRCCKS WREEK WREEKS WRESST WRESSTS WRESTD
+  KNEWL KNEWLS KNEWN KNEWS KNIB KNIBS KNIGH KNIGHS KNITD KNITL KNITN KNITSD KNITSS KNIW KNIWN KNIWNS
+  KNIWS KNOAD KNOBD KNOBN KNOBNS KNOBSD KNOBSS KNOE KNOEN KNOES KNOTD KNOTL KNOTN KNOTSD KNOTSS
+  KNOWD KNOWL KNOWND KNOWNL KNOWSN KNOWSS KNUGHT KNWAD KOT KOTS KOW KOWS KSEE KSEEL KSEW KSIGHT KSIT
+  KSITS KSOB KSOBS KSOT KSOTS KSOW KSOWS LAFE LAFES LAGE LAKEN LAKENS LAMBSS LAPE LAPES LICEN LIGET
+  LIGH LIGHS LIGNT LIMBSO LIMBSS LIPE LLIGHT LUGHT LUGHTS MADES MAME MHLE MICEN MIE MIGET MIGH MIGHS
+  MIGNT MIGST MILET MINEN MINET MUGHT NACE NACES NAFE NALE NATE NBOUGHT NBROUGHT NFOUGHT NHTE NIGE
+  NIGET NIGHS NIGHTH NIGN NNOUGHT NOUGH NROUGHT NUGH NUGHT NUGHTS NWROUGHT OUGAT OUGH OUGHTT PAE
+  PAKE PAKES PAPE PCANE PHE PIET PIME QUIDE QUIDES QUILD QUILDS QUILE QUISE QUISES RAGUE RAGUES RAME
+  RANE RICEN RICET RIE RIGET RIGH RIGHS RIGNT RINE RLIGHT ROGUESS ROLUE ROUGHT RSUSTLE RSUSTLED
+  RUDTLE RUDTLED RUDTLER RUGHT RUGHTS RURTLE RURTLED RUSTE RUSTER RUSTERS RUSTES RUSTLEB RUSTLEBS
+  RUSTLEDD RUSTLEDR RUSTLEDRS RUSTLEDS RUSTLEH RUSTLEHS RUSTLERD RUSTLERR RUSTLESD RUSTLESR RUTLE
+  RUTLED RUTLER SACE SAE SAFEO SAFET SALEO SAMEO SAMES SAMET SAPE SAVEO SAVET SBONE SBOUGHT SDOUGH
+  SEIGHT SFIGHT SFLIGHT SFOUGHT SHHNE SHNE SIDET SIE SIFE SIGE SIGES SIGET SIGHH SIGHN SIGHSS SIGHTH
+  SIGHTN SIGNH SIGNT SIGNTS SIGSS SIGST SIGTS SILE SIME SIVE SLIGET SLIGH SLIGHS SLUGHT SNOUGHT SODE
+  SOMET SOUGAT SRIGHT SROUGHT SSOUGHT STNE STOE SUGH SUGHS SUGHT SUGHTS SUGN SUGNS SUSTLE SUSTLED
+  SUSTLES TACE TACES TAE TAFE TAGE TAKED TALEO TANE TAVE TAVES THLE THNE TIDET TIET TIFE TIPE TIVE
+  TOB TOBS TOMBO TOMBOS USTLE USTLED USTLES VOGUESS VOLUE WACE WACES WAEST WAESTS WAFE WAFES WAITE
+  WAITES WAITHE WAITHED WAITHES WAME WAOTE WAPE WAPES WHEST WHESTS WHITHE WHITHES WHOTE WITE WITES
+  WOBS WOMBO WOMBOS WOMBSS WOTE WOUGHT WRAAK WRAAKS WRCCK WRCCKS WREEK WREEKS WRESST WRESSTS WRESTD
   WRESTE WRESTES WRESTH WRESTHS WRESTSE WRESTSR WRESTSS WRET WRETE WRETER WRETES WRETHE WRETHES
   WRETS WRISSTS WRISTD WRISTE WRISTES WRISTH WRISTHE WRISTHED WRISTHES WRISTHS WRISTSD WRISTSE
   WRISTSS WRITD WRITEA WRITEAS WRITED WRITEE WRITEH WRITEHS WRITERSS WRITESR WRITESS WRITH WRITHD

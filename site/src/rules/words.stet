@@ -33,7 +33,8 @@ pub table word_list(host: Host, voice: Voice) -> Str {
 
 const silent_k = """
   KNEAD=need KNEADS=needz KNEE=nee KNEED=need KNEEL=neel KNEELS=neelz KNEES=neez KNEW=nyoo KNIT=nit
-  KNITS=nits KNOB=nob KNOBS=nobz KNOT=not KNOTS=nots KNOW=noh KNOWN=nohn KNOWS=nohz
+  KNITS=nits KNOB=nob KNOBS=nobz KNOT=not KNOTS=nots KNOW=noh KNOWN=nohn KNOWNS=nohnz
+  KNOWS=nohz
   """
 
 const silent_b = """

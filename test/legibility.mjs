@@ -1,5 +1,6 @@
 #!/usr/bin/env node
-// Dismiss can be read, on the notice that a save has failed. A page test can't ask about colors.
+// Every button can be read, and so can the notice that a save has failed. A page test can't ask about
+// colors.
 import assert from "node:assert/strict";
 import { withPage } from "./support/chromium.mjs";
 
@@ -31,11 +32,27 @@ function contrasts(selector) {
   });
 }
 
+const click = (selector) => document.querySelector(selector).click();
+
 await withPage(async ({ run, waitFor, press }) => {
+  async function check(wordsOnShow) {
+    const found = await run(contrasts, "button:enabled, #notices span");
+    assert.ok(found.some((it) => it.words.includes(wordsOnShow)), `"${wordsOnShow}" isn't there`);
+    assert.deepEqual(found.filter((it) => it.ratio < 4.5), []);
+  }
+
   await run(fillStorage);
   await press("ArrowRight");
   await waitFor("#notices button");
-  const found = await run(contrasts, "#notices button");
-  assert.deepEqual(found.map((it) => it.words), ["Dismiss"]);
-  assert.deepEqual(found.filter((it) => it.ratio < 4.5), []);
+  await check("Dismiss");
+  await press("m");
+  await check("Skip ahead");
+  await run(click, ".controls button:last-child");
+  await check("Change the road");
+  await run(click, "[role=tab]:last-child");
+  await run(click, ".opener");
+  await check("120");
+  await run(click, "[aria-label=Close]");
+  await run(click, "[aria-label='How to play']");
+  await check("To the party");
 });

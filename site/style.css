@@ -108,6 +108,7 @@ h1 .red { font-size: 1.8em; --lettering-weight: 11; }
 
 .stage {
   grid-area: stage;
+  anchor-name: --stage;
   position: relative;
   align-self: start;
   overflow: hidden;
@@ -141,6 +142,45 @@ h1 .red { font-size: 1.8em; --lettering-weight: 11; }
 
   /* A finger on the picture draws and doesn't scroll, so all of it has to fit on the screen. */
   .stage { justify-self: center; width: min(100% + 2rem, 94dvh * 1000 / 720); }
+}
+
+/* Stet's notice, which says that a save has failed. It floats, so that it can't move the map under a
+   press, and it keeps off the map, the caption and the buttons. */
+#notices {
+  position-visibility: always;
+  inset: auto auto 1rem anchor(--stage right);
+  width: 19.75rem;
+  margin: 0 0 0 1.25rem;
+  padding: 0 0.6rem;
+  font-size: 0.9rem;
+}
+
+#notices p { flex-wrap: wrap; gap: 0.4rem 0.6rem; margin-block: 0.4rem; }
+#notices span { flex: 1 1 8rem; }
+#notices button { padding-inline: 0.5rem; color: var(--ink); text-decoration: none; }
+
+@media (width < 58rem) {
+  /* It goes under the buttons, unless that's out of the window and there's room by the map. */
+  #notices {
+    position-anchor: --controls;
+    position-try-fallbacks: --above-map, --beside-map;
+    inset: anchor(bottom) 1rem auto;
+    width: fit-content;
+    margin: 0.4rem auto 0;
+  }
+}
+
+@position-try --above-map {
+  position-anchor: --stage;
+  inset: auto 1rem anchor(top);
+  margin: 0 auto 0.4rem;
+}
+
+@position-try --beside-map {
+  position-anchor: --stage;
+  inset: calc(anchor(center) - 4rem) 0 auto anchor(right);
+  min-width: 6.25rem;
+  margin: 0 0.25rem;
 }
 
 @media (prefers-reduced-motion: reduce) {

@@ -1,5 +1,6 @@
 .controls {
   grid-area: controls;
+  anchor-name: --controls;
   align-self: start;
   display: flex;
   flex-wrap: wrap;

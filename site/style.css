@@ -28,7 +28,7 @@
 html, body { background: var(--desk); color: var(--ink); }
 
 /* A scrollbar that came as the notebook grew would move the map in the middle of a drag. */
-html { scrollbar-gutter: stable; }
+html { overflow-y: scroll; }
 
 svg { stroke-linecap: round; stroke-linejoin: round; }
 

@@ -35,8 +35,9 @@ claim never uses Storage.set except [
 ]
 
 view Page() {
-  // A press can shorten the notebook or the caption. If the page then ended above the window's foot,
-  // the browser would scroll it under the pointer. So it stays long enough for where it was pressed.
+  // A press can shorten the notebook or the caption. If the page then ended above the window's
+  // foot, the browser would scroll it under the pointer. So it stays long enough for where it was
+  // pressed.
   var scrolled_at_press = 0.0
 
   task fit_page_to_new_party {

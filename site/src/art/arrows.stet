@@ -25,8 +25,8 @@ pub fn under(road: Road, point: Point) -> Arrow? {
 }
 
 // An arrow is about as near to one corner as the other, so a slip could rub its street out again.
-// The crayon's tip therefore stays level with the next corner, until the pointer has left the arrow.
-// Then this returns none.
+// The crayon's tip therefore stays level with the next corner, until the pointer has left the
+// arrow. Then this returns none.
 pub fn Arrow.hold_tip(self, pointer: Point) -> Point? {
   (past, tip) = match @heading {
     :north | :south => (pointer.y - @middle.y, Point { x: pointer.x, y: @next_corner.y })

@@ -1,5 +1,7 @@
 import test_tabs { css, open_tab, role }
-import ./helpers { caption, choose, corner_of, draw, drawn_road, open_surprise }
+import ./helpers {
+  caption, choose, draw, map, open_surprise, path_of, road_drawn, stands_on, to_kit,
+}
 import ./rules/parties { eight_towns, surprises }
 
 with test_tabs
@@ -15,17 +17,17 @@ test "the first town has its six booths, and a cake with four candles" {
 test "each booth stands on its own corner, with a sign that says what it does" {
   tab = open_tab("/")
   booths = [
-    ("Swaps the last E for W", "E→W", "1,0"),
-    ("Swaps the last E for O", "E→O", "3,0"),
-    ("Swaps the last W for T", "W→T", "4,1"),
-    ("Swaps the last O for I", "O→I", "3,2"),
-    ("Adds L at the end", "…+L", "1,2"),
-    ("Drops the last N", "−N", "2,3"),
+    ("Swaps the last E for W", "E→W", 1, 0),
+    ("Swaps the last E for O", "E→O", 3, 0),
+    ("Swaps the last W for T", "W→T", 4, 1),
+    ("Swaps the last O for I", "O→I", 3, 2),
+    ("Adds L at the end", "…+L", 1, 2),
+    ("Drops the last N", "−N", 2, 3),
   ]
 
-  for (label, sign, corner) in booths {
+  for (label, sign, column, row) in booths {
     booth = "[aria-label='{label}']"
-    expect corner_of(tab, booth) == corner
+    expect stands_on(tab, booth, column, row)
     expect tab.attribute(css("{booth} .lettering"), "data-text") == sign
   }
 }
@@ -33,18 +35,19 @@ test "each booth stands on its own corner, with a sign that says what it does" {
 test "KNEE waits at the start" {
   tab = open_tab("/")
   expect tab.is_visible(role(:img, "KNEE, standing")) and tab.count(css("#map .marcher")) == 4
+  expect stands_on(tab, ".start", 0, 1)
 }
 
 test "each hint dots the way to one more booth, and hints stay in their own town" {
   tab = open_tab("/")
   tab.click("Hint")
-  expect drawn_road(tab, selector: ".hint") == "0,1 0,0 1,0" and drawn_road(tab) == "0,1"
+  expect road_drawn(tab, selector: ".hint") == "NE" and road_drawn(tab) == ""
   expect caption(tab) == "Psst. The blue dots lead to KNEW."
   draw(tab, "NE")
   expect caption(tab) == "Keep the K silent until the last booth."
 
   for _ in 0..6 { tab.press("h") }
-  expect drawn_road(tab, selector: ".hint") == "0,1 0,0 1,0 2,0 3,0 4,0 4,1 4,2 3,2 2,2 2,3 3,3 4,3"
+  expect road_drawn(tab, selector: ".hint") == to_kit
   expect caption(tab) == "Psst. The blue dots lead to KIT." and tab.is_disabled("Hint")
   tab.click(role(:tab, "Crumb Common"))
   expect tab.count(css(".hint")) == 0 and tab.is_enabled("Hint")
@@ -59,8 +62,8 @@ test "each town's first hint leads from its own start to a word of its own" {
   ] {
     tab.click(role(:tab, place))
     tab.click("Hint")
-    start = tab.attribute(css(".road"), "d") else panic("the road has no path")
-    expect tab.attribute(css(".hint"), "d") is some(path) and path.starts_with("{start} Q")
+    start = path_of(tab, ".road")
+    expect path_of(tab, ".hint").starts_with("{start} Q")
     expect caption(tab) == "Psst. The blue dots lead to {word}."
   }
 }
@@ -90,7 +93,7 @@ test "the help shows each kind of booth, and keys don't draw behind it" {
   draw(tab, "N")
   tab.click("To the party")
   draw(tab, "S")
-  expect drawn_road(tab) == "0,1 0,2"
+  expect road_drawn(tab) == "S"
 }
 
 test "muting outlasts a reload" {
@@ -129,11 +132,11 @@ test "in every town, the buttons stay right under the picture as the notebook fi
 test "a long word waits clear of the next street along" {
   set_time_limit(120s)
   tab = open_surprise(112)
-  (map, marchers) = (tab.bounding_box(css("#map")), tab.bounding_box(css(".marchers")))
+  (picture, marchers) = (tab.bounding_box(map), tab.bounding_box(css(".marchers")))
 
   // That street is 225 from the left of a picture that's 1000 wide.
   expect tab.name_of(css(".marchers")) == "HUSTLER, standing"
-  expect marchers.x + marchers.width < map.x + map.width * 0.22
+  expect marchers.x + marchers.width < picture.x + picture.width * 0.22
 }
 
 test "with a grand party's star road drawn, the caption and March are in view" {

@@ -1,22 +1,16 @@
 // A press on a red arrow draws its street.
 import test_tabs { BrowserTab, css, open_tab, role }
 import ./art/sketch { Point }
-import ./helpers { caption, directions_drawn, draw, march_to_end, open_touch_screen, to_kit }
+import ./helpers {
+  caption, draw, map, march_to_end, ninth_flag, open_touch_screen, position_of, road_drawn, to_kit,
+}
 
 with test_tabs
 
-const map: Text = css("#map")
-
-// The middle of the arrow that's drawn for this direction. Its transform is "translate(X Y)
-// rotate(A)".
+// The middle of the arrow that's drawn for this direction.
 fn arrow(tab: BrowserTab, initial: Char) -> Point {
   degrees = ("NESW".char_list().find(initial) else panic("that's no direction")) * 90
-  transform = tab.attribute(css(".opening[transform$='rotate({degrees})']"), "transform")
-    else panic("there's no transform")
-  (numbers, _) = transform.trim_prefix("translate(").cut(')')
-  [x, y] = numbers.words().list().filter_map(it => it.to_float())
-    else panic("the transform has another form")
-  Point { x, y }
+  position_of(tab, ".opening[transform$='rotate({degrees})']")
 }
 
 // Presses at the first point, drags through any others, and lets go.
@@ -33,21 +27,19 @@ test "a click on each arrow along the winning road adds its one street" {
   tab = open_tab("/")
   for i, initial in to_kit.char_list() {
     stroke(tab, [arrow(tab, initial)])
-    expect directions_drawn(tab) == to_kit[..i + 1]
+    expect road_drawn(tab) == to_kit[..i + 1]
   }
 
   expect caption(tab) == "The road reaches the cake. Ready to march!"
   tab.click("Undo")
-  expect directions_drawn(tab) == "NEEEESSWWSE"
+  expect road_drawn(tab) == "NEEEESSWWSE"
 }
 
 test "a finger that slips two pixels on each arrow still draws the whole road" {
   set_time_limit(120s)
   road = "SEESEEEENWWWNNWWNEEESENES"
   tab = open_touch_screen(390, 800)
-  for target in [role(:tab, helpers.ninth_flag), "Choose a party", css("#choice-113")] {
-    tab.tap(target)
-  }
+  for target in [role(:tab, ninth_flag), "Choose a party", css("#choice-113")] { tab.tap(target) }
 
   for i, initial in road.char_list() {
     pressed = arrow(tab, initial)
@@ -55,7 +47,7 @@ test "a finger that slips two pixels on each arrow still draws the whole road" {
     tab.finger_down(map, pressed.x, pressed.y)
     tab.finger_move(map, slipped.x, slipped.y)
     tab.finger_up()
-    expect directions_drawn(tab) == road[..i + 1]
+    expect road_drawn(tab) == road[..i + 1]
   }
 }
 
@@ -66,9 +58,9 @@ test "a drag from an arrow draws on, and a corner or the crayon is pressed as ev
   end_of_two = Point { x: 88.0, y: 481.0 }
   bottom_left = Point { x: 88.0, y: 660.0 }
   stroke(tab, [arrow(tab, 'S'), bottom_left])
-  expect directions_drawn(tab) == "SSS"
+  expect road_drawn(tab) == "SSS"
   tab.click("Undo")
-  expect directions_drawn(tab) == "" and tab.is_disabled("Undo")
+  expect road_drawn(tab) == "" and tab.is_disabled("Undo")
 
   draw(tab, "SS")
   on_crayon = end_of_two + Point { x: 42.0, y: 32.0 }
@@ -79,7 +71,7 @@ test "a drag from an arrow draws on, and a corner or the crayon is pressed as ev
     (below_start, "S"),
   ] {
     stroke(tab, [point])
-    expect directions_drawn(tab) == road
+    expect road_drawn(tab) == road
   }
 }
 
@@ -91,7 +83,7 @@ test "after a parade no arrows show, so a press where one would be draws nothing
   march_to_end(tab, "")
   expect tab.count(css(".opening")) == 0
   stroke(tab, [just_short])
-  expect directions_drawn(tab) == "S" and tab.count(css(".opening")) == 2
+  expect road_drawn(tab) == "S" and tab.count(css(".opening")) == 2
   stroke(tab, [just_short])
-  expect directions_drawn(tab) == "SS"
+  expect road_drawn(tab) == "SS"
 }

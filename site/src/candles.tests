@@ -1,7 +1,8 @@
 // "One more candle", as a player meets it.
 import test_tabs { BrowserTab, css, open_blank_tab, open_tab, role }
 import ./helpers {
-  caption, choose, march_to_end, open_surprise, streets_drawn, surprise_shown, tally, win_by_hints,
+  caption, choose, march_to_end, open_surprise, path_of, road_drawn, surprise_shown, tally,
+  win_by_hints,
 }
 import ./rules/parties { surprises }
 
@@ -49,7 +50,7 @@ test "after a blast, One more candle lights a bigger cake and keeps the road" {
   expect tab.is_focused("Next party")
   tab.click(one_more)
   expect caption(tab) == "Another birthday! The cake has 6 candles now."
-  expect streets_drawn(tab) == five_breaths.size
+  expect road_drawn(tab) == five_breaths
   expect_candles(tab, 6)
   expect tab.count(css(".balloon")) == 7 and tab.count(css(".balloon.spare")) == 1
 }
@@ -92,17 +93,17 @@ test "a cake grows by just one, which Undo and Rub out leave, and changing towns
   set_time_limit(120s)
   tab = win_crumb_common(seven_breaths)
   tab.click(one_more)
-  road = tab.attribute(css(".road"), "d")
+  road = path_of(tab, ".road")
   expect_candles(tab, 6)
   tab.click("Rub out")
   expect_candles(tab, 6)
   tab.click("Undo")
-  expect tab.attribute(css(".road"), "d") == road
+  expect path_of(tab, ".road") == road
   expect_candles(tab, 6)
   tab.click(role(:tab, "Gnome Green"))
   expect_candles(tab, 6)
   tab.click(role(:tab, "Crumb Common, won with a star"))
-  expect tab.attribute(css(".road"), "d") == road
+  expect path_of(tab, ".road") == road
   expect_candles(tab, 5)
 }
 
@@ -256,7 +257,7 @@ test "the caption and three buttons are in view, and the keyboard alone adds a c
   tab.press("enter")
   expect caption(tab) == "Another birthday! The cake has 6 candles now."
   tab.press("down")
-  expect streets_drawn(tab) == five_breaths.size - 1
+  expect road_drawn(tab) == five_breaths[..five_breaths.size - 1]
   expect caption(tab) == "Keep the B silent until the last booth."
 }
 

@@ -1,13 +1,9 @@
 import random
 import test_tabs { BrowserTab, css, open_tab, role }
-import ./helpers { caption, draw, drawn_road, point_at_corner }
+import ./helpers { caption, draw, map, path_of, point_at_corner, road_drawn }
 import ./rules/parties { parties }
 
 with test_tabs
-
-fn road_path(tab: BrowserTab) -> Text {
-  tab.attribute(css(".road"), "d") else panic("the road has no path")
-}
 
 test "a quick drag takes in every corner that it passes, and going back rubs them out" {
   tab = open_tab("/")
@@ -15,34 +11,34 @@ test "a quick drag takes in every corner that it passes, and going back rubs the
   tab.pointer_down()
   point_at_corner(tab, 0, 0)
   point_at_corner(tab, 4, 0)
-  expect drawn_road(tab) == "0,1 0,0 1,0 2,0 3,0 4,0" and tab.count(css(".on-road")) == 2
+  expect road_drawn(tab) == "NEEEE" and tab.count(css(".on-road")) == 2
   point_at_corner(tab, 2, 0)
   tab.pointer_up()
   point_at_corner(tab, 2, 1)
-  expect drawn_road(tab) == "0,1 0,0 1,0 2,0" and tab.count(css(".on-road")) == 1
+  expect road_drawn(tab) == "NEE" and tab.count(css(".on-road")) == 1
   tab.click("Undo")
-  expect drawn_road(tab) == "0,1" and tab.is_disabled("Undo")
+  expect road_drawn(tab) == "" and tab.is_disabled("Undo")
 }
 
 test "a press goes on to the next corner or cuts the road back, but can't jump" {
   tab = open_tab("/")
   draw(tab, "NE")
-  for (column, row, road) in [(2, 0, "0,1 0,0 1,0 2,0"), (0, 0, "0,1 0,0"), (3, 2, "0,1 0,0")] {
+  for (column, row, road) in [(2, 0, "NEE"), (0, 0, "N"), (3, 2, "N")] {
     point_at_corner(tab, column, row)
     tab.pointer_down()
     tab.pointer_up()
-    expect drawn_road(tab) == road
+    expect road_drawn(tab) == road
   }
 
   expect caption(tab) == "The road keeps to the streets. Follow a red arrow."
   tab.click("Undo")
-  expect drawn_road(tab) == "0,1 0,0 1,0 2,0"
+  expect road_drawn(tab) == "NEE"
 }
 
 test "the page says why a road can't cross itself or go back to a booth" {
   tab = open_tab("/")
   draw(tab, "NESW")
-  expect drawn_road(tab) == "0,1 0,0 1,0 1,1" and caption(tab) == "The road can't cross itself."
+  expect road_drawn(tab) == "NES" and caption(tab) == "The road can't cross itself."
   expect tab.count(css(".opening")) == 1
   draw(tab, "SENN")
   expect caption(tab) == "Keep the K silent until the last booth."
@@ -55,7 +51,7 @@ test "the road stops at the cake, and a refused step isn't one to undo" {
   draw(tab, "SSEEEEN")
   expect caption(tab) == "The road ends at the cake."
   tab.click("Undo")
-  expect drawn_road(tab) == "0,1 0,2 0,3 1,3 2,3 3,3"
+  expect road_drawn(tab) == "SSEEE"
 }
 
 test "rubbing out can be undone, however often it's pressed" {
@@ -63,26 +59,25 @@ test "rubbing out can be undone, however often it's pressed" {
   draw(tab, "SSEEW")
   tab.click("Rub out")
   tab.press("r")
-  expect drawn_road(tab) == "0,1" and tab.is_disabled("Rub out")
+  expect road_drawn(tab) == "" and tab.is_disabled("Rub out")
   tab.press("ctrl+z")
-  expect drawn_road(tab) == "0,1 0,2 0,3 1,3"
+  expect road_drawn(tab) == "SSE"
 }
 
 test "a second finger draws nothing, and an interrupted touch keeps what it drew" {
   tab = open_tab("/")
-  map = css("#map")
   tab.finger_down(map, 88.0, 301.0)
   tab.finger_move(map, 88.0, 481.0)
   tab.finger_down(map, 294.0, 481.0, finger: 2)
   tab.finger_move(map, 500.0, 481.0, finger: 2)
   tab.finger_up(finger: 2)
-  expect drawn_road(tab) == "0,1 0,2"
+  expect road_drawn(tab) == "S"
   tab.finger_move(map, 88.0, 660.0)
   tab.cancel_touch()
-  expect drawn_road(tab) == "0,1 0,2 0,3"
+  expect road_drawn(tab) == "SS"
   tab.finger_down(map, 294.0, 660.0)
   tab.finger_up()
-  expect drawn_road(tab) == "0,1 0,2 0,3 1,3"
+  expect road_drawn(tab) == "SSE"
 }
 
 test "a key in the middle of a drag ends the drag" {
@@ -92,24 +87,24 @@ test "a key in the middle of a drag ends the drag" {
   tab.press("r")
   point_at_corner(tab, 0, 3)
   tab.pointer_up()
-  expect drawn_road(tab) == "0,1"
+  expect road_drawn(tab) == ""
 }
 
 test "picking the crayon up by its far end rubs nothing out" {
   tab = open_tab("/")
   tab.click(role(:tab, "Whistle Stop"))
   draw(tab, "SESSSEENWNN")
-  road = road_path(tab)
-  tab.point_at(css("#map"), 478.0, 327.0)
+  road = path_of(tab, ".road")
+  tab.point_at(map, 478.0, 327.0)
   tab.pointer_down()
-  expect road_path(tab) == road
+  expect path_of(tab, ".road") == road
 }
 
 test "a road outlasts a reload" {
   tab = open_tab("/")
   draw(tab, "NEE")
   tab.reload()
-  expect drawn_road(tab) == "0,1 0,0 1,0 2,0"
+  expect road_drawn(tab) == "NEE"
 }
 
 type Move = east | south | west | rub_out | take_back | open_party(Int) | reload
@@ -144,19 +139,19 @@ test "a town's road is always as it was left, whatever has happened since" {
     }
 
     if move is :open_party(_) | :reload and left.get(open) is some(road) {
-      expect road_path(tab) == road
+      expect path_of(tab, ".road") == road
     }
 
-    left[open] = road_path(tab)
+    left[open] = path_of(tab, ".road")
   }
 }
 
 test "a road outlasts a reload even while the crayon is held" {
-  (column, road) = each((0, "0,1 0,0"), (2, "0,1 0,0 1,0 2,0"))
+  (column, road) = each((0, "N"), (2, "NEE"))
   tab = open_tab("/")
   point_at_corner(tab, 0, 0)
   tab.pointer_down()
   if column > 0 { point_at_corner(tab, column, 0) }
   tab.reload()
-  expect drawn_road(tab) == road
+  expect road_drawn(tab) == road
 }

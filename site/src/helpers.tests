@@ -1,32 +1,70 @@
 // Steps and questions that the page tests share.
 import test_tabs { BrowserTab, css, open_blank_tab }
 import ./art/sketch { Point }
+import ./rules/parties { parties }
+import ./rules/town { Corner, Heading, Town }
 
-// The first town has five columns and four rows. These are where they are, give or take a wobble.
-const columns = [88.0, 294.0, 500.0, 706.0, 912.0]
-const rows = [122.0, 301.0, 481.0, 660.0]
+pub const map: Text = css("#map")
+
+fn town_on_map(tab: BrowserTab) -> Town {
+  place = tab.name_of(map).trim_prefix("Map of ")
+  parties.first_where(party => party.place == place)?.town else panic("there's no such town")
+}
+
+// Where a corner should be, give or take a wobble. This doesn't ask art/layout, which it checks.
+fn grid_point(town: Town, corner: Corner) -> Point {
+  Point {
+    x: 88.0 + 824.0 * F64(corner.column) / F64(town.columns - 1),
+    y: 122.0 + 538.0 * F64(corner.row) / F64(town.rows - 1),
+  }
+}
+
+fn is_on_corner(point: Point, town: Town, corner: Corner) -> Bool {
+  Point { x, y } = grid_point(town, corner)
+  point.x.is_near(x, 8.0) and point.y.is_near(y, 8.0)
+}
 
 pub fn point_at_corner(tab: BrowserTab, column: Int, row: Int) {
-  tab.point_at(css("#map"), columns[column], rows[row])
+  Point { x, y } = grid_point(town_on_map(tab), Corner { column, row })
+  tab.point_at(map, x, y)
 }
 
-// Names a corner of the first town as "column,row".
-pub fn corner_at(x: Str, y: Str) -> Text {
-  column = columns.find_where(it => it.is_near(x.to_float() else 0.0, 8.0))
-  row = rows.find_where(it => it.is_near(y.to_float() else 0.0, 8.0))
-  "{column else -1},{row else -1}"
+fn last_point_in(numbers: Str) -> Point {
+  [.., x, y] = numbers.words().list().filter_map(it => it.to_float()) else panic("there's no point")
+  Point { x, y }
 }
 
-// The corners that the road is drawn through. Its path is "M x y", and then "Q x y x y" for each.
-pub fn drawn_road(tab: BrowserTab, selector: Str = ".road") -> Text {
-  path = tab.attribute(css(selector), "d") else panic("the road has no path")
-  path.split('Q')
-    .list()
-    .map(piece => {
-      [.., x, y] = piece.words().list() else panic("the path has another form")
-      corner_at(x, y)
-    })
-    .join(" ")
+// Where an element stands in the picture. Its transform begins "translate(X Y)".
+pub fn position_of(tab: BrowserTab, selector: Str) -> Point {
+  transform = tab.attribute(css(selector), "transform") else panic("there's no transform")
+  last_point_in(transform.trim_prefix("translate(").cut(')').0)
+}
+
+pub fn stands_on(tab: BrowserTab, selector: Str, column: Int, row: Int) -> Bool {
+  is_on_corner(position_of(tab, selector), town_on_map(tab), Corner { column, row })
+}
+
+// A line just as it's drawn, with every wobble. It's "M x y", and then "Q x y x y" for each street.
+pub fn path_of(tab: BrowserTab, selector: Str) -> Text {
+  tab.attribute(css(selector), "d") else panic("there's no path")
+}
+
+// The compass directions of the road that's drawn, which has to go from the town's start, and
+// through one corner after another.
+pub fn road_drawn(tab: BrowserTab, selector: Str = ".road") -> Text {
+  town = town_on_map(tab)
+  points = path_of(tab, selector).split('Q').list().map(piece => last_point_in(piece))
+  expect is_on_corner(points[0], town, town.start)
+
+  var corner = town.start, directions = ""
+  for point in points[1..] {
+    heading = Heading.all.first_where(it => is_on_corner(point, town, corner.toward(it)))
+      else panic("the road misses the next corner")
+    corner = corner.toward(heading)
+    directions.add(heading.name[..1].upper_ascii())
+  }
+
+  directions
 }
 
 // Draws with the arrow keys, from compass directions such as "NEES".
@@ -51,14 +89,6 @@ pub fn march_to_end(tab: BrowserTab, directions: Str) {
   draw(tab, directions)
   tab.click("March!")
   tab.click("Skip ahead")
-}
-
-// The corner that an element stands on. Its transform begins "translate(X Y)".
-pub fn corner_of(tab: BrowserTab, selector: Str) -> Text {
-  transform = tab.attribute(css(selector), "transform") else panic("there's no transform")
-  (numbers, _) = transform.trim_prefix("translate(").cut(')')
-  [x, y] = numbers.words().list() else panic("the transform has another form")
-  corner_at(x, y)
 }
 
 pub const ninth_flag = "Surprise parties"
@@ -89,17 +119,12 @@ pub fn tally(tab: BrowserTab) -> Text {
   counted
 }
 
-pub fn streets_drawn(tab: BrowserTab) -> Int {
-  (tab.attribute(css(".road"), "d") else panic("the road has no path")).count("Q")
-}
-
 // Asks for one hint after another, and draws as far as each one's dots.
 pub fn win_by_hints(tab: BrowserTab, directions: Str) {
   while tab.is_enabled("Hint") {
     tab.press("h")
-    dots = tab.attribute(css(".hint"), "d") else panic("the hint has no path")
-    draw(tab, directions[streets_drawn(tab)..dots.count("Q")])
-    expect tab.attribute(css(".road"), "d") == dots
+    draw(tab, directions[road_drawn(tab).size..road_drawn(tab, selector: ".hint").size])
+    expect path_of(tab, ".road") == path_of(tab, ".hint")
   }
 
   march_to_end(tab, "")
@@ -111,30 +136,4 @@ pub fn open_touch_screen(width: Int, height: Int) -> BrowserTab {
   tab.resize(width, height)
   tab.visit("/")
   tab
-}
-
-// The compass directions of the road that's drawn, in any town.
-pub fn directions_drawn(tab: BrowserTab) -> Text {
-  path = tab.attribute(css(".road"), "d") else panic("the road has no path")
-  points = path.split('Q').list().map(piece => {
-    [.., x, y] =
-      piece.words().list().filter_map(it => it.to_float()) else panic("the path has another form")
-    Point { x, y }
-  })
-
-  var initials = ""
-  for i in 1..points.size {
-    Point { x, y } = points[i] - points[i - 1]
-    initials.add(
-      if x.abs() > y.abs() {
-        if x > 0.0 { "E" } else { "W" }
-      } else if y > 0.0 {
-        "S"
-      } else {
-        "N"
-      }
-    )
-  }
-
-  initials
 }

@@ -3,14 +3,13 @@ import test_tabs { BrowserTab, css, open_tab, role, wait }
 import ./art/layout
 import ./art/sketch { Point }
 import ./helpers {
-  directions_drawn, draw, march_to_end, ninth_flag, open_surprise, open_touch_screen,
+  draw, map, march_to_end, ninth_flag, open_surprise, open_touch_screen, road_drawn,
 }
 import ./rules/parties { Party, eight_towns, surprises }
 import ./rules/road { Road }
 
 with test_tabs
 
-const map: Text = css("#map")
 const crumb_common: Party = eight_towns[1]
 const party_113: Party = surprises[112]
 const long_road_in_113 = "SEESEEEENWWWNNWWNEEESENES"
@@ -104,10 +103,10 @@ test "at the foot of the page, a finger goes back to a corner and draws on from 
   }
 
   tab.finger_up()
-  expect directions_drawn(tab) == road
+  expect road_drawn(tab) == road
   tab.reload()
   tab.tap(role(:tab, "Crumb Common"))
-  expect directions_drawn(tab) == road
+  expect road_drawn(tab) == road
 }
 
 test "at the foot of the page, a mouse goes back to a corner and adds no street" {
@@ -121,9 +120,9 @@ test "at the foot of the page, a mouse goes back to a corner and adds no street"
   Hand.mouse.move(tab, corner + Point { x: pixel(tab) })
   expect tab.bounding_box(map) == before
   tab.pointer_up()
-  expect directions_drawn(tab) == "SEESE"
+  expect road_drawn(tab) == "SEESE"
   tab.click("Undo")
-  expect directions_drawn(tab) == long_road_in_113
+  expect road_drawn(tab) == long_road_in_113
 }
 
 const windows: List<(Hand, Int, Int)> = [
@@ -152,7 +151,7 @@ test "whatever a drag changes on the page, the map stays still, and the road fol
     hand.press(tab, corner)
     for road in ["SEES", "SEE", "SEES", "SEESEEEE"] {
       hand.move(tab, corner_after(party_113, road) + Point { x: 3.0 })
-      expect tab.bounding_box(map) == before and directions_drawn(tab) == road
+      expect tab.bounding_box(map) == before and road_drawn(tab) == road
     }
 
     // The next press is aimed at the map as it is now.

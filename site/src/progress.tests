@@ -1,5 +1,5 @@
 import test_tabs { becomes_true, css, open_blank_tab, open_tab, role, wait }
-import ./helpers { caption, draw, drawn_road, march_to_end, to_keel, to_kit }
+import ./helpers { caption, draw, march_to_end, road_drawn, to_keel, to_kit }
 
 with test_tabs
 
@@ -69,7 +69,7 @@ test "leaving a town calls off its parade, and keeps its road" {
   // On the tabs these keys choose a party, and mustn't draw as well.
   tab.focus(role(:tab, "Gnome Green"))
   draw(tab, "WW")
-  expect drawn_road(tab) == "0,1 0,0 1,0 2,0"
+  expect road_drawn(tab) == "NEE"
 }
 
 test "saved text that can't be read counts as a new game" {

@@ -1,5 +1,5 @@
 import test_tabs { open_blank_tab, open_tab, role }
-import ./helpers { draw, drawn_road }
+import ./helpers { draw, road_drawn }
 
 with test_tabs
 
@@ -17,7 +17,7 @@ test "tabs keep each other's roads, and in one town the last to draw is saved" {
 
   draw(other, "S")
   expect tab.stored(:local, "roads") == `{"by_place":{"Little Knocking":"S","Crumb Common":"SS"}}`
-  expect drawn_road(tab) == "0,1 0,0 1,0 2,0"
+  expect road_drawn(tab) == "NEE"
 }
 
 test "a saved road that can't be read, or that breaks a rule, isn't drawn" {
@@ -26,7 +26,7 @@ test "a saved road that can't be read, or that breaks a rule, isn't drawn" {
   tab.store(:local, "roads", `{"by_place":{"Little Knocking":?}}`.replace("?", directions))
   tab.visit("/")
   draw(tab, "S")
-  expect drawn_road(tab) == "0,1 0,2"
+  expect road_drawn(tab) == "S"
 }
 
 test "if nothing can be saved, the page says so, and roads last for the visit" {
@@ -36,5 +36,5 @@ test "if nothing can be saved, the page says so, and roads last for the visit" {
   expect tab.is_visible("Your changes couldn't be saved on this device.")
   tab.click(role(:tab, "Crumb Common"))
   tab.click(role(:tab, "Little Knocking"))
-  expect drawn_road(tab) == "0,1 0,0 1,0"
+  expect road_drawn(tab) == "NE"
 }

@@ -1,13 +1,11 @@
 import test_tabs { BrowserTab, becomes_true, css, open_tab, role, wait }
 import ./helpers {
-  caption, corner_of, draw, drawn_road, march_to_end, point_at_corner, to_keel, to_kit,
+  caption, draw, map, march_to_end, point_at_corner, road_drawn, stands_on, to_keel, to_kit,
 }
 
 with test_tabs
 
 fn marchers(tab: BrowserTab) -> Text { tab.name_of(css(".marchers")) }
-
-fn marchers_corner(tab: BrowserTab) -> Text { corner_of(tab, "#procession") }
 
 // How many times the size of its outline the K's coloring is. Its style is "scale: N".
 fn swelling(tab: BrowserTab) -> F64 {
@@ -23,11 +21,11 @@ test "the word changes at each booth in turn, and the K swells" {
   tab.click("March!")
   expect marchers(tab) == "KNEE, walking" and caption(tab) == "KNEE sets off, holding hands."
   expect swelling(tab) == 1.0
-  for (word, corner, size) in [
-    ("KNEW", "1,0", 1.55), ("KNOW", "3,0", 1.86), ("KNIT", "3,2", 2.35),
+  for (word, column, row, size) in [
+    ("KNEW", 1, 0, 1.55), ("KNOW", 3, 0, 1.86), ("KNIT", 3, 2, 2.35),
   ] {
     expect becomes_true(5s, () => marchers(tab) == "{word}, standing")
-    expect marchers_corner(tab) == corner and swelling(tab).is_near(size, 0.01)
+    expect stands_on(tab, "#procession", column, row) and swelling(tab).is_near(size, 0.01)
     expect caption(tab) == "{word}. Not a peep, so the K takes a breath."
   }
 
@@ -41,7 +39,7 @@ test "the marchers sit down at the booth that made nonsense" {
   draw(tab, "SSEEEE")
   tab.click("March!")
   if each(true, false) { tab.click("Skip ahead") } else { wait(5s) }
-  expect marchers(tab) == "KEE, sitting" and marchers_corner(tab) == "2,3"
+  expect marchers(tab) == "KEE, sitting" and stands_on(tab, "#procession", 2, 3)
   expect caption(tab) == "Nobody here has heard of KEE. The marchers sit down in the road."
 }
 
@@ -49,9 +47,9 @@ test "an unfinished road can be tried, and then drawn on" {
   tab = open_tab("/")
   march_to_end(tab, "NEES")
   expect caption(tab) == "KNEW has run out of road. Draw on to the cake."
-  expect marchers_corner(tab) == "2,1"
+  expect stands_on(tab, "#procession", 2, 1)
   draw(tab, "E")
-  expect marchers(tab) == "KNEE, standing" and drawn_road(tab) == "0,1 0,0 1,0 2,0 2,1 3,1"
+  expect marchers(tab) == "KNEE, standing" and road_drawn(tab) == "NEESE"
 }
 
 test "every way of changing the road sends the last parade back to the start" {
@@ -98,12 +96,12 @@ test "the road can't be changed under the marchers, and Stop really stops them" 
   set_time_limit(120s)
   tab = open_tab("/")
   draw(tab, to_keel)
-  road = drawn_road(tab)
+  road = road_drawn(tab)
   tab.press("m")
   wait(1s)
   for key in ["r", "left", "ctrl+z", "m"] { tab.press(key) }
-  tab.click(css("#map"))
-  expect drawn_road(tab) == road and marchers(tab) == "KNEEL, standing"
+  tab.click(map)
+  expect road_drawn(tab) == road and marchers(tab) == "KNEEL, standing"
   tab.click("Stop")
   wait(20s)
   expect marchers(tab) == "KNEE, standing"

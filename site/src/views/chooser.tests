@@ -1,7 +1,7 @@
 import test_tabs { BrowserTab, css, open_blank_tab, open_tab, role, wait }
 import ../helpers {
-  caption, choose, draw, march_to_end, ninth_flag, open_surprise, streets_drawn, surprise_shown,
-  tally,
+  caption, choose, draw, march_to_end, ninth_flag, open_surprise, path_of, road_drawn,
+  surprise_shown, tally,
 }
 import ../rules/parties { surprises }
 import ../story
@@ -34,7 +34,7 @@ test "all 120 are shown by size, each with its number, its letter and how it sta
 }
 
 fn town_shown(tab: BrowserTab) -> List<Text> {
-  streets = tab.attribute(css(".street"), "d") else panic("there are no streets")
+  streets = path_of(tab, ".street")
   booths = surprises[56].town.booths.values()
     .map(booth => { "{tab.count(role(:img, story.describe_booth(booth)))}" })
 
@@ -80,16 +80,16 @@ test "each number keeps its own road, and the ninth flag goes back to the last a
 
   tab.reload()
   tab.click(ninth_flag)
-  expect surprise_shown(tab) == 81 and streets_drawn(tab) == 4
+  expect surprise_shown(tab) == 81 and road_drawn(tab) == surprises[80].solution[..4]
   draw(tab, surprises[80].solution[4..5])
   expect tab.is_enabled("Undo")
   choose(tab, 2)
-  expect streets_drawn(tab) == 3 and tab.is_disabled("Undo")
+  expect road_drawn(tab) == surprises[1].solution[..3] and tab.is_disabled("Undo")
   choose(tab, 1)
-  expect streets_drawn(tab) == 0
-  for (place, streets) in [("Little Knocking", 2), ("Crumb Common", 0)] {
+  expect road_drawn(tab) == ""
+  for (place, road) in [("Little Knocking", "NE"), ("Crumb Common", "")] {
     tab.click(role(:tab, place))
-    expect streets_drawn(tab) == streets
+    expect road_drawn(tab) == road
   }
 }
 
@@ -102,7 +102,7 @@ test "two tabs can play different numbers at once" {
   for it in [tab, other] { it.click("Skip ahead") }
   expect surprise_shown(tab) == 1 and tally(tab) == "2 wins and 0 stars"
   choose(other, 1)
-  expect streets_drawn(other) == surprises[0].solution.size
+  expect road_drawn(other) == surprises[0].solution
 }
 
 test "choosing another number calls off a winning parade" {
@@ -142,7 +142,7 @@ test "the keyboard alone can choose any number, and draws only once it has" {
   tab.press("enter")
   expect surprise_shown(tab) == 120 and tab.stored(:local, "roads") is none
   draw(tab, surprises[119].solution[..2])
-  expect streets_drawn(tab) == 2
+  expect road_drawn(tab) == surprises[119].solution[..2]
 }
 
 test "on a phone all nine flags show, and a finger can choose number 120" {

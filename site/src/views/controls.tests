@@ -1,6 +1,6 @@
 import test_tabs { css, open_blank_tab, role }
 import ../helpers {
-  caption, choose, march_to_end, open_surprise, streets_drawn, surprise_shown, tally, win_by_hints,
+  caption, choose, march_to_end, open_surprise, road_drawn, surprise_shown, tally, win_by_hints,
 }
 import ../rules/parties { Party, surprises }
 
@@ -46,10 +46,10 @@ test "a save from before the surprise parties opens, and Great Knocking leads on
   last_opened = each(1, 57)
   if last_opened > 1 { tab.store(:local, "last_surprise", "{last_opened}") }
   tab.visit("/")
-  expect tab.is_visible(role(:tab, "Little Knocking, won with a star")) and streets_drawn(tab) == 3
+  expect tab.is_visible(role(:tab, "Little Knocking, won with a star")) and road_drawn(tab) == "NEE"
   for party in eight_towns[1..] {
     tab.click(role(:tab, "{party.place}, won"))
-    expect streets_drawn(tab) == (if party.place == "Mute Lane" { 5 } else { 0 })
+    expect road_drawn(tab) == (if party.place == "Mute Lane" { "SEENN" } else { "" })
   }
 
   march_to_end(tab, "SSEENEENESSSWNWSWWWSEEEEEENNNN")

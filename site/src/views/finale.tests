@@ -1,5 +1,5 @@
 import test_tabs { becomes_true, css, open_tab, wait }
-import ../helpers { caption, draw, drawn_road, march_to_end, to_keel, to_kit }
+import ../helpers { caption, draw, march_to_end, road_drawn, to_keel, to_kit }
 
 with test_tabs
 
@@ -28,7 +28,7 @@ test "speaking too early wobbles one candle, and leaves the road to be changed" 
   expect tab.count(css(".flame")) == 4 and tab.count(css(".wobbling")) == 1
   expect tab.is_visible("keel.") and tab.count(css(".blast")) == 0
   tab.click("Change the road")
-  expect drawn_road(tab) == "0,1 0,2 1,2 2,2 2,3 3,3 4,3" and tab.count(css(".wobbling")) == 0
+  expect road_drawn(tab) == "SEESEE" and tab.count(css(".wobbling")) == 0
 }
 
 test "a full breath is wasted if the road stops short of the cake" {

@@ -1,5 +1,5 @@
 import test_tabs { BrowserTab, css, open_tab, role }
-import ../helpers { directions_drawn, open_touch_screen, surprise_shown }
+import ../helpers { open_touch_screen, road_drawn, surprise_shown }
 
 with test_tabs
 
@@ -23,7 +23,7 @@ test "after a tap on a flag, the arrow keys draw in its town" {
   tab = open_touch_screen(1024, 768)
   tab.tap(role(:tab, "Crumb Common"))
   tab.press("right")
-  expect place(tab) == "Crumb Common" and directions_drawn(tab) == "E"
+  expect place(tab) == "Crumb Common" and road_drawn(tab) == "E"
 }
 
 test "by the keyboard alone, the arrow keys go along the flags, even after Enter or Space" {
@@ -31,7 +31,7 @@ test "by the keyboard alone, the arrow keys go along the flags, even after Enter
   tab.press("tab")
   expect tab.is_focused(role(:tab, "Little Knocking"))
   for key in ["right", "right"] { tab.press(key) }
-  expect place(tab) == "Gnome Green" and directions_drawn(tab) == ""
+  expect place(tab) == "Gnome Green" and road_drawn(tab) == ""
   for key in ["enter", "right", "space", "right"] { tab.press(key) }
   expect place(tab) == "Biscuit Bay" and tab.stored(:local, "roads") is none
 }

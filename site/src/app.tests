@@ -1,6 +1,6 @@
 import test_tabs { css, open_tab, role }
 import ./helpers {
-  caption, choose, draw, map, open_surprise, path_of, road_drawn, stands_on, to_kit,
+  caption, choose, draw, is_in_window, map, open_surprise, path_of, road_drawn, stands_on, to_kit,
 }
 import ./rules/parties { eight_towns, surprises }
 
@@ -111,9 +111,8 @@ test "the picture and the March button fit on a laptop's screen, and on a phone'
   tab.resize(width, height)
   tab.click(role(:tab, "Great Knocking"))
   draw(tab, "SSEENNEEESSSWNWSWWWSEEEEEENNNN")
-  march = tab.bounding_box("March!")
   expect not tab.overflows_horizontally(css("html"))
-  expect tab.bounding_box(css("h1")).y >= 0.0 and march.y + march.height <= F64(height)
+  for target in [css("h1"), "March!"] { expect is_in_window(tab, target, width, height) }
 }
 
 test "in every town, the buttons stay right under the picture as the notebook fills" {
@@ -150,9 +149,7 @@ test "with a grand party's star road drawn, the caption and March are in view" {
     choose(tab, number)
     draw(tab, surprises[number - 1].star_route)
     expect not tab.overflows_horizontally(css("html")) and not tab.overflows_horizontally(css("h2"))
-    for box in [tab.bounding_box(css("#caption")), tab.bounding_box("March!")] {
-      expect box.y >= 0.0 and box.y + box.height <= F64(height)
-    }
+    for target in [css("#caption"), "March!"] { expect is_in_window(tab, target, width, height) }
   }
 }
 

@@ -2,7 +2,8 @@
 import test_tabs { BrowserTab, css, open_tab, role }
 import ./art/sketch { Point }
 import ./helpers {
-  caption, draw, map, march_to_end, ninth_flag, open_touch_screen, position_of, road_drawn, to_kit,
+  caption, draw, long_road_in_113, map, march_to_end, ninth_flag, open_touch_screen, position_of,
+  road_drawn, to_kit,
 }
 
 with test_tabs
@@ -37,21 +38,20 @@ test "a click on each arrow along the winning road adds its one street" {
 
 test "a finger that slips two pixels on each arrow still draws the whole road" {
   set_time_limit(120s)
-  road = "SEESEEEENWWWNNWWNEEESENES"
   tab = open_touch_screen(390, 800)
   for target in [role(:tab, ninth_flag), "Choose a party", css("#choice-113")] { tab.tap(target) }
 
-  for i, initial in road.char_list() {
+  for i, initial in long_road_in_113.char_list() {
     pressed = arrow(tab, initial)
     slipped = pressed + sketch.on_circle(F64(i) * 3.0 / 8.0, 2.0 * 1000.0 / 390.0)
     tab.finger_down(map, pressed.x, pressed.y)
     tab.finger_move(map, slipped.x, slipped.y)
     tab.finger_up()
-    expect road_drawn(tab) == road[..i + 1]
+    expect road_drawn(tab) == long_road_in_113[..i + 1]
   }
 }
 
-test "a drag from an arrow draws on, and a corner or the crayon is pressed as ever" {
+test "a drag from an arrow draws on, a press on a corner goes there, and one on the crayon draws nothing" {
   tab = open_tab("/")
   tab.click(role(:tab, "Crumb Common"))
   below_start = Point { x: 88.0, y: 301.0 }

@@ -1,17 +1,13 @@
 // "One more candle", as a player meets it.
-import test_tabs { BrowserTab, css, open_blank_tab, open_tab, role }
+import test_tabs { BrowserTab, css, open_tab, role }
 import ./helpers {
-  caption, choose, march_to_end, open_surprise, path_of, road_drawn, surprise_shown, tally,
-  win_by_hints,
+  caption, choose, five_breaths, is_in_window, long_road_in_113, march_to_end, ninth_flag,
+  open_surprise, open_touch_screen, path_of, road_drawn, seven_breaths, six_breaths, surprise_shown,
+  tally, to_kit, win_by_hints,
 }
 import ./rules/parties { surprises }
 
 with test_tabs
-
-// Roads in Crumb Common, whose first cake has 5 candles.
-const five_breaths = "EESSSENNNEESWSSEN"
-const six_breaths = "EESWWSSENESENNNEESWSSEN"
-const seven_breaths = "SSSENNNESSSENNNEESWSSEN"
 
 const one_more = "One more candle"
 
@@ -122,7 +118,7 @@ test "a surprise party's cake grows too, but only after a blast" {
   expect_candles(tab, 4)
 }
 
-test "a grand party's cake grows to 11, and Next party goes where it did" {
+test "a grand party's cake grows to 11, and Next party then opens the next number" {
   set_time_limit(120s)
   tab = open_surprise(113)
   march_to_end(tab, "SEESEEEENWWWNNWWNEEEEES")
@@ -153,7 +149,7 @@ test "a cake never outgrows its town's biggest blast" {
   expect buttons(tab) == ["Change the road", "Next party"]
 
   tab.click(role(:tab, "Little Knocking"))
-  march_to_end(tab, "NEEEESSWWSEE")
+  march_to_end(tab, to_kit)
   expect caption(tab) == "KIT! With 4 breaths, the K blows out all 4 candles. A star!"
   expect buttons(tab) == ["Change the road", "Next party"]
 }
@@ -236,11 +232,11 @@ test "a candle belongs to its own tab, and adding it changes nothing that's save
 }
 
 // The page hasn't had to scroll for them, either.
-fn expect_three_buttons_in_view(tab: BrowserTab, height: Int) {
+fn expect_three_buttons_in_view(tab: BrowserTab, width: Int, height: Int) {
   expect buttons(tab) == ["Change the road", one_more, "Next party"]
-  expect not tab.overflows_horizontally(css("html")) and tab.bounding_box(css("h1")).y >= 0.0
-  for box in tab.bounding_boxes(css("#caption, .controls button")) {
-    expect box.y + box.height <= F64(height)
+  expect not tab.overflows_horizontally(css("html"))
+  for target in [css("h1"), css("#caption"), css(".controls button")] {
+    expect is_in_window(tab, target, width, height)
   }
 }
 
@@ -251,7 +247,7 @@ test "the caption and three buttons are in view, and the keyboard alone adds a c
   tab.resize(width, height)
   tab.click(role(:tab, "Crumb Common"))
   march_to_end(tab, five_breaths)
-  expect_three_buttons_in_view(tab, height)
+  expect_three_buttons_in_view(tab, width, height)
   tab.press("shift+tab")
   expect tab.is_focused(one_more)
   tab.press("enter")
@@ -263,15 +259,12 @@ test "the caption and three buttons are in view, and the keyboard alone adds a c
 
 test "on a phone, the three buttons fit under a long invitation, and a tap adds a candle" {
   set_time_limit(120s)
-  tab = open_blank_tab()
-  tab.add_touch_screen()
-  tab.resize(390, 800)
+  tab = open_touch_screen(390, 800)
   tab.store(:local, "last_surprise", "84")
-  tab.visit("/")
-  tab.click("Surprise parties")
+  tab.click(ninth_flag)
   party = surprises[83]
   march_to_end(tab, party.solution)
-  expect_three_buttons_in_view(tab, 800)
+  expect_three_buttons_in_view(tab, 390, 800)
   tab.tap(one_more)
   expect_candles(tab, party.birthday.candles + 1)
 }
@@ -279,7 +272,7 @@ test "on a phone, the three buttons fit under a long invitation, and a tap adds 
 test "up to the biggest cake of all, each candle and flame stands clear of the next" {
   set_time_limit(120s)
   tab = open_surprise(113)
-  march_to_end(tab, surprises[112].star_route)
+  march_to_end(tab, long_road_in_113)
   for candles in 10..=12 {
     tab.click(one_more)
     icing = tab.bounding_box(css(".icing"))

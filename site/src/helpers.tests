@@ -81,9 +81,17 @@ pub fn draw(tab: BrowserTab, directions: Str) {
 
 pub fn caption(tab: BrowserTab) -> Text { tab.texts(css("#caption")).join("") }
 
-// Routes in the first town.
+// Roads in Little Knocking. The first wins, and the second speaks too early.
 pub const to_kit = "NEEEESSWWSEE"
 pub const to_keel = "SEESEE"
+
+// Roads in Crumb Common, whose first cake has 5 candles.
+pub const five_breaths = "EESSSENNNEESWSSEN"
+pub const six_breaths = "EESWWSSENESENNNEESWSSEN"
+pub const seven_breaths = "SSSENNNESSSENNNEESWSSEN"
+
+// This earns the star in surprise party 113, and makes the notebook very long.
+pub const long_road_in_113 = "SEESEEEENWWWNNWWNEEESENES"
 
 pub fn march_to_end(tab: BrowserTab, directions: Str) {
   draw(tab, directions)
@@ -136,4 +144,11 @@ pub fn open_touch_screen(width: Int, height: Int) -> BrowserTab {
   tab.resize(width, height)
   tab.visit("/")
   tab
+}
+
+// Whether all that matches is wholly inside a window of this size.
+pub fn is_in_window(tab: BrowserTab, target: Str, width: Int, height: Int) -> Bool {
+  tab.bounding_boxes(target).all(box => {
+    0.0 <= box.x <= F64(width) - box.width and 0.0 <= box.y <= F64(height) - box.height
+  })
 }

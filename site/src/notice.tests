@@ -1,19 +1,11 @@
 // The notice that a save has failed. test/legibility.mjs looks at its colors.
 import test_tabs { BrowserTab, css, open_tab, role }
-import ./helpers { caption, draw, open_surprise }
+import ./helpers { caption, draw, is_in_window, long_road_in_113, open_surprise }
 
 with test_tabs
 
 const notice: Text = css("#notices")
 const message = "Your changes couldn't be saved on this device."
-
-fn is_in_window(tab: BrowserTab, target: Str, width: Int, height: Int) -> Bool {
-  box = tab.bounding_box(target)
-  box.x >= 0.0
-    and box.x + box.width <= F64(width)
-    and box.y >= 0.0
-    and box.y + box.height <= F64(height)
-}
 
 fn covers_the_game(tab: BrowserTab) -> Bool {
   box = tab.bounding_box(notice)
@@ -52,7 +44,7 @@ test "however the page is scrolled, the notice covers none of the game, and show
   tab = open_surprise(113)
   tab.resize(width, height)
   tab.set_storage_full(true)
-  draw(tab, "SEESEEEENWWWNNWWNEEESENES")
+  draw(tab, long_road_in_113)
   for step in List.filled(8, -90.0) + List.filled(12, 70.0) {
     tab.scroll_by(css("html"), 0.0, step)
     expect not covers_the_game(tab)

@@ -3,7 +3,8 @@ import test_tabs { BrowserTab, css, open_tab, role, wait }
 import ./art/layout
 import ./art/sketch { Point }
 import ./helpers {
-  draw, map, march_to_end, ninth_flag, open_surprise, open_touch_screen, road_drawn,
+  draw, long_road_in_113, map, march_to_end, ninth_flag, open_surprise, open_touch_screen,
+  road_drawn, seven_breaths,
 }
 import ./rules/parties { Party, eight_towns, surprises }
 import ./rules/road { Road }
@@ -12,7 +13,6 @@ with test_tabs
 
 const crumb_common: Party = eight_towns[1]
 const party_113: Party = surprises[112]
-const long_road_in_113 = "SEESEEEENWWWNNWWNEEESENES"
 
 // Where in the picture these directions lead to.
 fn corner_after(party: Party, directions: Str) -> Point {
@@ -90,7 +90,7 @@ test "at the foot of the page, a finger goes back to a corner and draws on from 
   road = each("SSS", "SSSENN")
   tab = open_touch_screen(390, 800)
   tab.tap(role(:tab, "Crumb Common"))
-  draw(tab, "SSSENNNESSSENNNEESWSSEN")
+  draw(tab, seven_breaths)
   scroll_to_foot(tab)
   (before, corner) = (tab.bounding_box(map), corner_after(crumb_common, "SSS"))
   tab.finger_down(map, corner.x, corner.y)

@@ -1,10 +1,9 @@
 import test_tabs { becomes_true, css, open_blank_tab, open_tab, role, wait }
-import ./helpers { caption, draw, march_to_end, road_drawn, to_keel, to_kit }
+import ./helpers {
+  caption, draw, five_breaths, march_to_end, road_drawn, seven_breaths, to_keel, to_kit,
+}
 
 with test_tabs
-
-const five_breaths_to_limbo = "EESSSENNNEESWSSEN"
-const seven_breaths_to_limbo = "SSSENNNESSSENNNEESWSSEN"
 
 test "every party can be won on the page, one after another" {
   set_time_limit(240s)
@@ -46,12 +45,12 @@ test "only the biggest blast earns a star, and a smaller one in another tab does
   set_time_limit(120s)
   (tab, other) = (open_tab("/"), open_tab("/"))
   for it in [tab, other] { it.click(role(:tab, "Crumb Common")) }
-  march_to_end(other, five_breaths_to_limbo)
+  march_to_end(other, five_breaths)
   expect caption(other).ends_with("Find 7 for a star.") and other.count(css(".flattened")) == 0
   expect tab.is_visible(role(:tab, "Crumb Common, won"))
 
   other.press("m")
-  march_to_end(tab, seven_breaths_to_limbo)
+  march_to_end(tab, seven_breaths)
   other.click("Skip ahead")
   expect tab.is_visible("7 of 5 breaths") and tab.count(css(".flattened")) == 1
   expect other.is_visible(role(:tab, "Crumb Common, won with a star"))

@@ -171,7 +171,7 @@ test "the hints lead through at least 50 words that the eight towns don't have, 
   expect fresh.size >= 50 and Host.all.all(host => fresh.any(entry => entry.host == host))
 }
 
-test "KNOWNS earns a breath in the five parties that reach it, whose stars take no more for it" {
+test "KNOWNS earns a breath in the five parties that reach it, whose stars take from 7 to 11" {
   set_time_limit(120s)
   var stars = List<(Int, Int)>()
   for i, party in surprises {

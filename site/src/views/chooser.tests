@@ -1,7 +1,7 @@
-import test_tabs { BrowserTab, css, open_blank_tab, open_tab, role, wait }
+import test_tabs { BrowserTab, css, open_tab, role, wait }
 import ../helpers {
-  caption, choose, draw, march_to_end, ninth_flag, open_surprise, path_of, road_drawn,
-  surprise_shown, tally,
+  caption, choose, draw, is_in_window, march_to_end, ninth_flag, open_surprise, open_touch_screen,
+  path_of, road_drawn, surprise_shown, tally,
 }
 import ../rules/parties { surprises }
 import ../story
@@ -137,8 +137,7 @@ test "the keyboard alone can choose any number, and draws only once it has" {
     expect tab.is_focused(css("#choice-{number}"))
   }
 
-  last = tab.bounding_box(css("#choice-120"))
-  expect last.y >= 0.0 and last.y + last.height <= 800.0
+  expect is_in_window(tab, css("#choice-120"), 390, 800)
   tab.press("enter")
   expect surprise_shown(tab) == 120 and tab.stored(:local, "roads") is none
   draw(tab, surprises[119].solution[..2])
@@ -147,13 +146,10 @@ test "the keyboard alone can choose any number, and draws only once it has" {
 
 test "on a phone all nine flags show, and a finger can choose number 120" {
   set_time_limit(120s)
-  tab = open_blank_tab()
-  tab.add_touch_screen()
-  tab.resize(390, 800)
-  tab.visit("/")
+  tab = open_touch_screen(390, 800)
   for i in 1..=9 {
-    flag = tab.bounding_box(css("[role=tab]:nth-child({i})"))
-    expect flag.x >= 0.0 and flag.x + flag.width <= 390.0 and flag.width >= 36.0
+    flag = css("[role=tab]:nth-child({i})")
+    expect is_in_window(tab, flag, 390, 800) and tab.bounding_box(flag).width >= 36.0
   }
 
   for target in [role(:tab, ninth_flag), role(:button, "Choose a party")] { tab.tap(target) }

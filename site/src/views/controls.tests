@@ -1,6 +1,7 @@
 import test_tabs { css, open_blank_tab, role }
 import ../helpers {
-  caption, choose, march_to_end, open_surprise, road_drawn, surprise_shown, tally, win_by_hints,
+  caption, choose, is_in_window, march_to_end, open_surprise, road_drawn, surprise_shown, tally,
+  win_by_hints,
 }
 import ../rules/parties { Party, surprises }
 
@@ -38,7 +39,7 @@ test "with the last of the 120 won, the caption says so and Next party goes" {
   expect not tab.is_visible("Next party")
 }
 
-test "a save from before the surprise parties opens, and Great Knocking leads on to them" {
+test "a save of just the eight towns opens, and Great Knocking leads on to the surprise parties" {
   set_time_limit(120s)
   tab = open_blank_tab()
   tab.store(:local, "blasts", saved_wins(eight_towns))
@@ -79,8 +80,7 @@ test "the longest caption fits a laptop's screen with its buttons" {
   tab.store(:local, "blasts", saved_wins(eight_towns))
   tab.click(role(:tab, "Great Knocking, won"))
   march_to_end(tab, eight_towns[7].solution)
-  expect tab.bounding_box(css("h1")).y >= 0.0
-  for box in [tab.bounding_box(css("#caption")), tab.bounding_box("Next party")] {
-    expect box.y + box.height <= 650.0
+  for target in [css("h1"), css("#caption"), "Next party"] {
+    expect is_in_window(tab, target, 1366, 650)
   }
 }

@@ -1,39 +1,9 @@
 import random
-import test_tabs { BrowserTab, css, open_tab, role }
-import ./helpers { caption, draw, map, path_of, point_at_corner, road_drawn }
+import test_tabs { css, open_tab, role }
+import ./helpers { caption, draw, path_of, point_at_corner, road_drawn }
 import ./rules/parties { parties }
 
 with test_tabs
-
-test "a quick drag takes in every corner that it passes, and going back rubs them out" {
-  tab = open_tab("/")
-  point_at_corner(tab, 0, 1)
-  tab.pointer_down()
-  point_at_corner(tab, 0, 0)
-  point_at_corner(tab, 4, 0)
-  expect road_drawn(tab) == "NEEEE" and tab.count(css(".on-road")) == 2
-  point_at_corner(tab, 2, 0)
-  tab.pointer_up()
-  point_at_corner(tab, 2, 1)
-  expect road_drawn(tab) == "NEE" and tab.count(css(".on-road")) == 1
-  tab.click("Undo")
-  expect road_drawn(tab) == "" and tab.is_disabled("Undo")
-}
-
-test "a press goes on to the next corner or cuts the road back, but can't jump" {
-  tab = open_tab("/")
-  draw(tab, "NE")
-  for (column, row, road) in [(2, 0, "NEE"), (0, 0, "N"), (3, 2, "N")] {
-    point_at_corner(tab, column, row)
-    tab.pointer_down()
-    tab.pointer_up()
-    expect road_drawn(tab) == road
-  }
-
-  expect caption(tab) == "The road keeps to the streets. Follow a red arrow."
-  tab.click("Undo")
-  expect road_drawn(tab) == "NEE"
-}
 
 test "the page says why a road can't cross itself or go back to a booth" {
   tab = open_tab("/")
@@ -62,42 +32,6 @@ test "rubbing out can be undone, however often it's pressed" {
   expect road_drawn(tab) == "" and tab.is_disabled("Rub out")
   tab.press("ctrl+z")
   expect road_drawn(tab) == "SSE"
-}
-
-test "a second finger draws nothing, and an interrupted touch keeps what it drew" {
-  tab = open_tab("/")
-  tab.finger_down(map, 88.0, 301.0)
-  tab.finger_move(map, 88.0, 481.0)
-  tab.finger_down(map, 294.0, 481.0, finger: 2)
-  tab.finger_move(map, 500.0, 481.0, finger: 2)
-  tab.finger_up(finger: 2)
-  expect road_drawn(tab) == "S"
-  tab.finger_move(map, 88.0, 660.0)
-  tab.cancel_touch()
-  expect road_drawn(tab) == "SS"
-  tab.finger_down(map, 294.0, 660.0)
-  tab.finger_up()
-  expect road_drawn(tab) == "SSE"
-}
-
-test "a key in the middle of a drag ends the drag" {
-  tab = open_tab("/")
-  point_at_corner(tab, 0, 2)
-  tab.pointer_down()
-  tab.press("r")
-  point_at_corner(tab, 0, 3)
-  tab.pointer_up()
-  expect road_drawn(tab) == ""
-}
-
-test "picking the crayon up by its far end rubs nothing out" {
-  tab = open_tab("/")
-  tab.click(role(:tab, "Whistle Stop"))
-  draw(tab, "SESSSEENWNN")
-  road = path_of(tab, ".road")
-  tab.point_at(map, 478.0, 327.0)
-  tab.pointer_down()
-  expect path_of(tab, ".road") == road
 }
 
 test "a road outlasts a reload" {

@@ -1,6 +1,7 @@
-import test_tabs { css, open_tab, role }
+import test_tabs { css, open_tab, role, wait }
 import ./helpers {
-  caption, choose, draw, is_in_window, map, open_surprise, path_of, road_drawn, stands_on, to_kit,
+  caption, choose, draw, is_in_window, map, march_to_end, open_surprise, path_of, point_at_corner,
+  road_drawn, stands_on, to_keel, to_kit,
 }
 import ./rules/parties { eight_towns, surprises }
 
@@ -53,6 +54,24 @@ test "each hint dots the way to one more booth, and hints stay in their own town
   expect tab.count(css(".hint")) == 0 and tab.is_enabled("Hint")
 }
 
+test "a refused step keeps the blue dots, and takes the hint's caption until the next step" {
+  tab = open_tab("/")
+  for key in ["h", "left"] { tab.press(key) }
+  expect road_drawn(tab, selector: ".hint") == "NE"
+  expect caption(tab) == "The road keeps to the streets. Follow a red arrow."
+  tab.press("down")
+  expect caption(tab) == "Psst. The blue dots lead to KNEW."
+}
+
+test "a hint after a parade brings the map back, with its road" {
+  tab = open_tab("/")
+  march_to_end(tab, to_keel)
+  expect caption(tab).starts_with("The K spoke too early") and tab.count(map) == 0
+  tab.press("h")
+  expect road_drawn(tab) == to_keel and tab.is_visible("0 of 4 breaths")
+  expect caption(tab) == "Psst. The blue dots lead to KNEW."
+}
+
 test "each town's first hint leads from its own start to a word of its own" {
   tab = open_tab("/")
   for (place, word) in [
@@ -94,6 +113,24 @@ test "the help shows each kind of booth, and keys don't draw behind it" {
   tab.click("To the party")
   draw(tab, "S")
   expect road_drawn(tab) == "S"
+}
+
+test "a booth has a tooltip in the help, and none on the map" {
+  set_time_limit(120s)
+  tab = open_tab("/")
+  draw(tab, "NE")
+
+  // The first of these booths is on the road, and the second isn't.
+  for column in [1, 3] {
+    point_at_corner(tab, column, 0)
+    wait(1s)
+    expect not tab.is_visible(role(:tooltip))
+  }
+
+  tab.click("How to play")
+  tab.hover(role(:img, "Drops the last L"))
+  wait(1s)
+  expect tab.texts(role(:tooltip)) == ["Drops the last L"]
 }
 
 test "muting outlasts a reload" {

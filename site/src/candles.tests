@@ -118,6 +118,20 @@ test "a surprise party's cake grows too, but only after a blast" {
   expect_candles(tab, 4)
 }
 
+test "the ninth flag leaves an open surprise party's bigger cake, and a reload takes it back" {
+  set_time_limit(120s)
+  tab = open_surprise(3)
+  march_to_end(tab, "NENEESWSEEN")
+  for target in [one_more, ninth_flag] { tab.click(target) }
+  expect caption(tab) == "Another birthday! The cake has 5 candles now."
+  expect_candles(tab, 5)
+  tab.reload()
+  expect tab.texts(css("h2")) == ["Little Knocking"]
+  tab.click(ninth_flag)
+  expect surprise_shown(tab) == 3
+  expect_candles(tab, 4)
+}
+
 test "a grand party's cake grows to 11, and Next party then opens the next number" {
   set_time_limit(120s)
   tab = open_surprise(113)

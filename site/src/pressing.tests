@@ -97,6 +97,15 @@ test "a press goes on to the next corner or cuts the road back, but can't jump" 
   expect road_drawn(tab) == "NEE"
 }
 
+test "only the left mouse button presses the map" {
+  tab = open_tab("/")
+  draw(tab, "NEESSS")
+  tab.right_click(map)
+  expect road_drawn(tab) == "NEESSS"
+  tab.click(map)
+  expect road_drawn(tab) == "NEES"
+}
+
 test "a second finger draws nothing, and an interrupted touch keeps what it drew" {
   tab = open_tab("/")
   tab.finger_down(map, 88.0, 301.0)
@@ -184,6 +193,18 @@ test "a drag from an arrow draws on, a press on a corner goes there, and one on 
     stroke(tab, [point])
     expect road_drawn(tab) == road
   }
+}
+
+test "a second click where an arrow just was is a press on the nearest corner" {
+  (initial, road, after_undo) = each(('S', "", "S"), ('E', "E", ""))
+  tab = open_tab("/")
+  tab.click(role(:tab, "Crumb Common"))
+  Point { x, y } = arrow(tab, initial)
+  tab.point_at(map, x, y)
+  tab.double_click(map)
+  expect road_drawn(tab) == road
+  tab.click("Undo")
+  expect road_drawn(tab) == after_undo
 }
 
 test "after a parade no arrows show, so a press where one would be draws nothing" {

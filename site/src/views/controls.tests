@@ -1,7 +1,7 @@
-import test_tabs { css, open_blank_tab, role }
+import test_tabs { css, open_blank_tab, open_tab, role }
 import ../helpers {
-  caption, choose, is_in_window, march_to_end, open_surprise, road_drawn, surprise_shown, tally,
-  win_by_hints,
+  caption, choose, five_breaths, is_in_window, march_to_end, open_surprise, road_drawn,
+  surprise_shown, tally, to_kit, win_by_hints,
 }
 import ../rules/parties { Party, surprises }
 
@@ -10,6 +10,37 @@ with test_tabs
 fn saved_wins(won: [Party]) -> Text {
   pairs = won.map(party => "\"{party.place}\":{party.birthday.candles}")
   `{"breath_by_place":{?}}`.replace("?", pairs.join(","))
+}
+
+test "Next party opens the next town even if it's won, and a reload opens the first that isn't" {
+  set_time_limit(120s)
+  tab = open_tab("/")
+  for (place, directions) in [("Crumb Common", five_breaths), ("Little Knocking", to_kit)] {
+    tab.click(role(:tab, place))
+    march_to_end(tab, directions)
+  }
+
+  tab.click("Next party")
+  expect tab.texts(css("h2")) == ["Crumb Common"]
+  expect caption(tab) == "The road reaches the cake. Ready to march!"
+  tab.reload()
+  expect tab.texts(css("h2")) == ["Gnome Green"]
+}
+
+test "everyone has been heard in whichever town is won last, and Next party opens the one after" {
+  set_time_limit(120s)
+  tab = open_tab("/")
+  for party in eight_towns.filter(it => it.place != "Gnome Green") {
+    tab.click(role(:tab, party.place))
+    march_to_end(tab, party.solution)
+  }
+
+  tab.click(role(:tab, "Gnome Green"))
+  march_to_end(tab, "SENESSWSEEEENWNNES")
+  expect caption(tab)
+    == "HUGE! With 6 breaths, the G blows out all 6 candles. Everyone has been heard! Find 7 for a star."
+  tab.click("Next party")
+  expect tab.texts(css("h2")) == ["Wren's Wreck"]
 }
 
 test "Next party goes round from 120, past the numbers that are won" {

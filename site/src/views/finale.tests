@@ -1,5 +1,5 @@
 import test_tabs { becomes_true, css, open_tab, wait }
-import ../helpers { caption, draw, march_to_end, road_drawn, to_keel, to_kit }
+import ../helpers { caption, draw, march_to_end, position_of, road_drawn, to_keel, to_kit }
 
 with test_tabs
 
@@ -37,4 +37,18 @@ test "a full breath is wasted if the road stops short of the cake" {
   expect caption(tab)
     == "The K must speak at the last booth on a road to the cake. One candle wobbles."
   expect tab.count(css(".wobbling")) == 1
+}
+
+test "a word speaks beside the cake only if it has walked there, and otherwise on the hill" {
+  (by_the_cake, on_the_hill) = (Point { x: 265.0, y: 650.0 }, Point { x: 200.0, y: 480.0 })
+  (directions, expected) = each(
+    (to_kit, by_the_cake),
+    (to_keel, by_the_cake),
+    ("SEESE", on_the_hill),       // This road stops short of the cake.
+    ("ESWSEENESE", on_the_hill),  // This one has another booth on the way there.
+  )
+
+  tab = open_tab("/")
+  march_to_end(tab, directions)
+  expect position_of(tab, "#finale > g:has(> .marchers)") == expected
 }

@@ -1,5 +1,6 @@
 // Which party is open, and the road that's being drawn for it. Whatever is done to the road first
 // ends any show.
+import ./art/hand { Hand }
 import ./art/sketch { Point }
 import ./last_surprise
 import ./progress
@@ -18,7 +19,7 @@ pub live party = @book.party()
 pub live surprise = surprise_at(@party_number)
 pub live route = @book.road
 pub live refusal = @book.refusal
-pub live crayon_at = @book.stroke?.tip
+pub live crayon_at = @book.stroke?.hand.tip
 pub live has_new_candle = @book.has_new_candle
 pub live can_add_candle = @book.can_add_candle()
 pub live can_undo = @book.can_undo()
@@ -52,9 +53,12 @@ pub fn open_surprises() {
 pub fn begin_stroke(pointer: Int, at: Point) {
   // A second finger doesn't take the crayon from the first.
   if @book.stroke is some(held) and held.pointer != pointer { return }
-  shows_arrows = show.act == :drawing
+
+  // Closing the show brings the arrows back, but the player can only have aimed at one that was
+  // already there. So this comes first.
+  hand = Hand.pressing(@book.road, at, shows_arrows: show.act == :drawing)
   show.close()
-  change_road(it => it.begin_stroke(pointer, at, shows_arrows: shows_arrows))
+  change_road(it => it.begin_stroke(pointer, hand))
 }
 
 pub fn move_stroke(pointer: Int, to: Point) {

@@ -1,7 +1,6 @@
 // Every road that the page holds, and the open party's cake. They share one record with that
 // party's number, so that no handler can put a road or a candle in the wrong town.
-import ./art/arrows { Arrow }
-import ./art/crayon
+import ./art/hand { Hand }
 import ./art/sketch { Point }
 import ./art/tracing
 import ./rules/parties { Party, parties }
@@ -11,13 +10,7 @@ import ./rules/town { Heading }
 const max_undo_steps = 100
 
 // A drag that's under way. It keeps the road as it was, so that Undo takes back the whole drag.
-pub data Stroke {
-  pointer: Int,
-  tip: Point,
-  grip: Point,    // How far the pointer is from the crayon's tip.
-  arrow: Arrow?,  // The arrow that was pressed, until the pointer leaves it.
-  before: Road,
-}
+pub data Stroke { pointer: Int, hand: Hand, before: Road }
 
 pub type Sketchbook {
   pub readonly party_number: Int,
@@ -106,26 +99,18 @@ pub fn Sketchbook.open_party(edit self, number: Int, saved: Str = "") {
   @road = @roads_elsewhere.swap_remove(number) else redraw(number, saved)
 }
 
-// A press on the crayon picks it up where it lies, and one on an arrow takes it to the next corner.
-// Any other press puts its tip there.
-pub fn Sketchbook.begin_stroke(edit self, pointer: Int, at: Point, shows_arrows: Bool = true) {
+pub fn Sketchbook.begin_stroke(edit self, pointer: Int, hand: Hand) {
   @settle()
-  is_on_crayon = crayon.is_under(@road, at)
-  grip = if is_on_crayon { at - crayon.resting_tip(@road) } else { Point {} }
-  arrow: Arrow? = if shows_arrows and not is_on_crayon { arrows.under(@road, at) } else { none }
-  tip = arrow?.next_corner else (at - grip)
-  @stroke = Stroke { pointer, tip, grip, arrow, before: @road }
-  @refusal = tracing.press(edit @road, tip)
+  @stroke = Stroke { pointer, hand, before: @road }
+  @refusal = tracing.press(edit @road, hand.tip)
 }
 
 pub fn Sketchbook.move_stroke(edit self, to: Point) {
   held = @stroke else return
-  end = @road.end()
-  held_by_arrow = held.arrow?.hold_tip(to)
-  tip = held_by_arrow else (to - held.grip)
-  refused = tracing.drag(edit @road, held.tip, tip)
+  (end, hand) = (@road.end(), held.hand.moved_to(to))
+  refused = tracing.drag(edit @road, held.hand.tip, hand.tip)
   if refused is not none or @road.end() != end { @refusal = refused }
-  @stroke = Stroke { ..held, tip, arrow: if held_by_arrow is none { none } else { held.arrow } }
+  @stroke = Stroke { ..held, hand }
 }
 
 pub fn Sketchbook.end_stroke(edit self) {

@@ -4,7 +4,7 @@ import ./art/hand { Hand }
 import ./art/sketch { Point }
 import ./last_surprise
 import ./progress
-import ./rules/numbering { party_number_of, surprise_at }
+import ./rules/numbering { next_town, next_waiting, party_number_of, surprise_at }
 import ./rules/road { Road }
 import ./rules/town { Heading }
 import ./saved_roads
@@ -45,9 +45,20 @@ pub fn open_party(number: Int) {
   if surprise_at(number) is some(opened) { last_surprise.save(opened) }
 }
 
+fn behind_ninth_flag() -> Int { party_number_of(last_surprise.number) }
+
 // A surprise party that's open stays open, even if another tab has moved on to a different one.
 pub fn open_surprises() {
-  if @surprise is none { open_party(party_number_of(last_surprise.number)) }
+  if @surprise is none { open_party(behind_ninth_flag()) }
+}
+
+// Where Next party leads after a win. That's nowhere from a surprise party, once they're all won.
+pub fn next_party() -> Int? {
+  if @surprise is some(number) {
+    return party_number_of(try next_waiting(number, progress.waiting_surprises))
+  }
+
+  next_town(@party_number, progress.first_waiting) else behind_ninth_flag()
 }
 
 pub fn begin_stroke(pointer: Int, at: Point) {

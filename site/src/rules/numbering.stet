@@ -26,6 +26,11 @@ pub table TownSize | title: Str | first: Int | last: Int {
   grand            | "Grand"    | 81         | 120
 }
 
+// The eight towns come in order, won or not. After the last comes the first that was skipped.
+pub fn next_town(after: Int, first_waiting: Int?) -> Int? {
+  if after + 1 < eight_towns.size { after + 1 } else { first_waiting }
+}
+
 // The first number after this one that's still waiting to be won, going round from 120 to 1.
 pub fn next_waiting(after: Surprise, waiting: [Surprise]) -> Surprise? {
   claim (result is none) == waiting.is_empty()

@@ -1,3 +1,10 @@
+test next_town {
+  0, 2    => 1
+  6, none => 7
+  7, 2    => 2
+  7, none => none
+}
+
 test next_waiting {
   5, [1, 6, 7]   => 6
   5, [1, 5, 120] => 120

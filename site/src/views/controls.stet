@@ -1,10 +1,8 @@
 // The caption and the buttons under the picture.
 import icons { Icon }
 import ../game
-import ../last_surprise
 import ../progress
-import ../rules/numbering { next_waiting, party_number_of, surprise_count }
-import ../rules/parties { eight_towns }
+import ../rules/numbering { surprise_count }
 import ../show
 import ../story
 
@@ -33,17 +31,6 @@ fn postscript() -> Text {
       " All {surprise_count} surprise parties are won!{star}"
     else => star
   }
-}
-
-fn next_party() -> Int? {
-  if game.surprise is some(number) {
-    return party_number_of(try next_waiting(number, progress.waiting_surprises))
-  }
-
-  if game.party_number + 1 < eight_towns.size { return game.party_number + 1 }
-
-  // After the last town comes any that was skipped, and then the surprise parties.
-  progress.first_waiting else party_number_of(last_surprise.number)
 }
 
 pub view Controls() {
@@ -80,7 +67,7 @@ view PlayingButtons() {
 }
 
 view ClosingButtons() {
-  live next = next_party()
+  live next = game.next_party()
   live moves_on = @is_won and @next is not none
 
   <button class.primary={not @moves_on} autofocus={not @moves_on} on.click={show.close()}>

@@ -3,7 +3,7 @@ import ../helpers {
   caption, choose, five_breaths, is_in_window, march_to_end, open_surprise, road_drawn,
   surprise_shown, tally, to_kit, win_by_hints,
 }
-import ../rules/parties { Party, surprises }
+import ../rules/parties { Party, eight_towns, surprises }
 
 with test_tabs
 

@@ -16,6 +16,7 @@ var stops_passed = 0
 
 // The road can't change during a show, since game.stet ends the show first.
 pub live outcome = parade.march(game.party.birthday, game.route)
+pub live is_won = @outcome.ending == :blast
 pub live passed: List<parade.Stop> = @outcome.stops[..@stops_passed]
 pub live breath = breath_after(@passed)
 pub live is_playing = @act is not :drawing | :over

@@ -1,5 +1,6 @@
-// The sentences that the page says.
+// The sentences that the caption says, and what each kind of booth is said to do.
 import ./rules/booth { Booth }
+import ./rules/numbering { surprise_count }
 import ./rules/parade { Birthday, Parade, Stop, word_before }
 import ./rules/road { Refusal, Road }
 
@@ -52,6 +53,10 @@ pub fn describe_march(birthday: Birthday, stops: [Stop]) -> Text {
   }
 }
 
+pub const hush = "A hush falls."
+
+pub fn describe_ahem(birthday: Birthday) -> Text { "The {birthday.host.letter} would like a word." }
+
 pub fn describe_ending(birthday: Birthday, outcome: Parade) -> Text {
   host = birthday.host.letter
   word = word_before(birthday, outcome.stops, outcome.stops.size)
@@ -63,5 +68,18 @@ pub fn describe_ending(birthday: Birthday, outcome: Parade) -> Text {
     :sat_down => "Nobody here has heard of {word}. The marchers sit down in the road."
     :never_heard => "The {host} is still silent in {word}. The last booth has to let it speak."
     :road_ran_out => "{word} has run out of road. Draw on to the cake."
+  }
+}
+
+pub fn describe_star(breath: Int, most_breath: Int) -> Text {
+  if breath < most_breath { "Find {most_breath} for a star." } else { "A star!" }
+}
+
+pub type Milestone = all_towns_won | all_surprises_won
+
+pub fn describe_milestone(milestone: Milestone) -> Text {
+  match milestone {
+    :all_towns_won => "Everyone has been heard!"
+    :all_surprises_won => "All {surprise_count} surprise parties are won!"
   }
 }

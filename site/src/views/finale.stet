@@ -11,7 +11,7 @@ import ./marchers { Marchers }
 
 live line = Lineup { ..Lineup(game.party.birthday, show.passed), leaver: none }
 live has_spoken = show.act is :speaking | :over
-live is_wrecked = @has_spoken and show.outcome.ending == :blast
+live is_wrecked = @has_spoken and show.is_won
 
 live flames: Flames = if @is_wrecked {
   :blown_out

@@ -23,16 +23,8 @@ pub live is_playing = @act is not :drawing | :over
 live is_heard = @outcome.stops.last()?.effect == :heard
 pub live is_close_up = @is_heard and @act is :hush | :ahem | :speaking | :over
 
-// How far the marchers get. They only go on past a booth if it was silent there, or was the last.
-live last_distance: Int = match @outcome.stops.last() {
-  some(stop) if stop.effect == :nonsense or (stop.effect == :heard and not @ends_at_cake) =>
-    stop.distance
-  else => game.route.corners.size - 1
-}
-
-pub live ends_at_cake = game.route.reaches_cake()
-  and @outcome.ending != :sat_down
-  and @outcome.stops.size == game.route.visits().size
+live last_distance = @outcome.streets_walked(game.route)
+pub live ends_at_cake = game.route.corners[@last_distance] == game.route.town.cake
 
 pub fn start() {
   if @is_playing or not game.route.is_begun() { return }

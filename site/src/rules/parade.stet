@@ -56,6 +56,18 @@ pub fn march(birthday: Birthday, road: Road) -> Parade {
   Parade { stops, breath, ending }
 }
 
+// How far the marchers get along the road that this parade took. Nonsense stops them at its booth.
+// So does a letter that's heard, unless that's the last booth on a road to the cake.
+pub fn Parade.streets_walked(self, road: Road) -> Int {
+  whole_road = road.corners.size - 1
+  last = @stops.last() else return whole_road
+  match last.effect {
+    :breath | :repeat => whole_road
+    :heard if road.reaches_cake() and @stops.size == road.visits().size => whole_road
+    :heard | :nonsense => last.distance
+  }
+}
+
 pub fn breath_after(stops: [Stop]) -> Int { stops.count(stop => stop.effect == :breath) }
 
 fn stops_along(birthday: Birthday, visits: [Visit]) -> List<Stop> {

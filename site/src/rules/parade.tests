@@ -1,12 +1,15 @@
 import ./town { Town }
 
-// Marches KNEE down one straight street, which has these signs on it, for `length` corners.
-fn march_past(signs: Str, candles: Int = 4, length: Int? = none) -> Parade {
+// A road down one straight street, which has these signs on it, for `length` corners.
+fn road_past(signs: Str, length: Int?) -> Road {
   marks = "@ {signs} #".words().list().map(mark => mark.pad_end(3))
   town = Town.parse(marks.join(" === "))
   directions = "E".repeat(length else (marks.size - 1))
-  road = Road.following(town, directions) else panic("the street is too short")
-  march(Birthday { host: :k, first_word: "KNEE", candles }, road)
+  Road.following(town, directions) else panic("the street is too short")
+}
+
+fn march_past(signs: Str, candles: Int = 4, length: Int? = none) -> Parade {
+  march(Birthday { host: :k, first_word: "KNEE", candles }, road_past(signs, length))
 }
 
 test "KNEE becomes KNEW, KNOW, KNOT and KNIT, and KIT goes off" {
@@ -45,4 +48,19 @@ test "nonsense stops the parade, even if the next booth would mend it" {
 test "a road with no booths makes no sound" {
   expect march_past(".").ending == :never_heard
   expect march_past(".", length: each(0, 1)).ending == :road_ran_out
+}
+
+fn streets_walked_past(signs: Str, length: Int) -> Int {
+  march_past(signs, length: length).streets_walked(road_past(signs, length))
+}
+
+// The cake is one street past the last sign. KNEW is silent, KEEL is heard, and KNEO is nonsense.
+test streets_walked_past {
+  ". .", 3       => 3
+  "E>W .", 2     => 2
+  "E>W W>E .", 4 => 4
+  "+L -N .", 4   => 4
+  "+L -N .", 3   => 2
+  "+L -N +S", 4  => 2
+  "E>O .", 3     => 1
 }

@@ -41,7 +41,7 @@ view Page() {
   var scrolled_at_press = 0.0
 
   task fit_page_to_new_party {
-    restart on game.party_number
+    restart on game.party_index
 
     @scrolled_at_press = 0.0
   }
@@ -59,7 +59,7 @@ view Page() {
     <tabs.Panel id="parties" class="party">
       <Invitation/>
       <div id="stage" class="stage" tabindex="-1">
-        if show.is_close_up { <Finale/> } else { <TownMap key={game.party_number}/> }
+        if show.is_close_up { <Finale/> } else { <TownMap key={game.party_index}/> }
       </div>
       <Controls/>
       <Notebook/>

@@ -4,7 +4,7 @@ import ./art/hand { Hand }
 import ./art/sketch { Point }
 import ./last_surprise
 import ./progress
-import ./rules/numbering { next_town, next_waiting, party_number_of, surprise_at }
+import ./rules/numbering { next_town, next_waiting, party_index_of, surprise_at }
 import ./rules/road { Road }
 import ./rules/town { Heading }
 import ./saved_roads
@@ -14,9 +14,9 @@ import ./sketchbook { Sketchbook }
 var book = open_book(progress.first_waiting else 0)
 var hints_given = 0
 
-pub live party_number = @book.party_number
+pub live party_index = @book.party_index
 pub live party = @book.party()
-pub live surprise = surprise_at(@party_number)
+pub live surprise = surprise_at(@party_index)
 pub live route = @book.road
 pub live refusal = @book.refusal
 pub live crayon_at = @book.stroke?.hand.tip
@@ -26,9 +26,7 @@ pub live can_undo = @book.can_undo()
 pub live hint: Road? = if @hints_given > 0 { @party.hint(@hints_given) } else { none }
 pub live can_hint = @hint?.end() != @party.town.cake
 
-fn open_book(number: Int) -> Sketchbook {
-  Sketchbook(number, saved: saved_roads.directions(number))
-}
+fn open_book(index: Int) -> Sketchbook { Sketchbook(index, saved: saved_roads.directions(index)) }
 
 // A road is saved only as it changes, so a tab that just looks can't replace another's drawing.
 fn change_road(change: fn(edit Sketchbook)) {
@@ -37,15 +35,15 @@ fn change_road(change: fn(edit Sketchbook)) {
   if @book.road.corners != before { saved_roads.save(@book) }
 }
 
-pub fn open_party(number: Int) {
-  if number == @party_number { return }
+pub fn open_party(index: Int) {
+  if index == @party_index { return }
   show.close()
   @hints_given = 0
-  @book.open_party(number, saved: saved_roads.directions(number))
-  if surprise_at(number) is some(opened) { last_surprise.save(opened) }
+  @book.open_party(index, saved: saved_roads.directions(index))
+  if surprise_at(index) is some(opened) { last_surprise.save(opened) }
 }
 
-fn behind_ninth_flag() -> Int { party_number_of(last_surprise.number) }
+fn behind_ninth_flag() -> Int { party_index_of(last_surprise.number) }
 
 // A surprise party that's open stays open, even if another tab has moved on to a different one.
 pub fn open_surprises() {
@@ -55,10 +53,10 @@ pub fn open_surprises() {
 // Where Next party leads after a win. That's nowhere from a surprise party, once they're all won.
 pub fn next_party() -> Int? {
   if @surprise is some(number) {
-    return party_number_of(try next_waiting(number, progress.waiting_surprises))
+    return party_index_of(try next_waiting(number, progress.waiting_surprises))
   }
 
-  next_town(@party_number, progress.first_waiting) else behind_ninth_flag()
+  next_town(@party_index, progress.first_waiting) else behind_ninth_flag()
 }
 
 pub fn begin_stroke(pointer: Int, at: Point) {

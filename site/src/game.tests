@@ -62,9 +62,9 @@ test "a town's road is always as it was left, whatever has happened since" {
       :west => draw(tab, "W")
       :rub_out => tab.press("r")
       :take_back => tab.press("ctrl+z")
-      :open_party(number) => {
-        tab.click(role(:tab, parties[number].place))
-        open = number
+      :open_party(index) => {
+        tab.click(role(:tab, parties[index].place))
+        open = index
       }
       :reload => {
         tab.reload()

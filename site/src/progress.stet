@@ -1,7 +1,7 @@
 // Which parties have been won, and with how much breath. It's kept in the browser.
 import storage
 import ./rules/blasts { Blast, Blasts }
-import ./rules/numbering
+import ./rules/numbering { numbers, party_numbered }
 import ./rules/parties { Party, eight_towns, surprises }
 
 live saved = storage.slot("blasts", Blasts())
@@ -14,7 +14,7 @@ pub fn standing(party: Party) -> Standing {
 }
 
 pub live first_waiting = eight_towns.find_where(party => standing(party) == :waiting)
-pub live waiting_surprises = numbering.numbers.filter(it => standing(surprises[it - 1]) == :waiting)
+pub live waiting_surprises = numbers.filter(it => standing(party_numbered(it)) == :waiting)
 pub live surprise_wins = surprises.count(party => standing(party) != :waiting)
 pub live surprise_stars = surprises.count(party => standing(party) == :starred)
 

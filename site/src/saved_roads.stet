@@ -18,12 +18,12 @@ fn Roads.keep(edit self, place: Text, drawn: Text) {
 
 live saved = storage.slot("roads", Roads {})
 
-pub fn directions(party_number: Int) -> Text {
-  @saved.value.by_place.get(parties[party_number].place) else ""
+pub fn directions(party_index: Int) -> Text {
+  @saved.value.by_place.get(parties[party_index].place) else ""
 }
 
 // This saves only the open town's road, since another tab may have drawn in the others.
 pub fn save(book: Sketchbook) {
-  (place, drawn) = (parties[book.party_number].place, book.road.directions())
+  (place, drawn) = (parties[book.party_index].place, book.road.directions())
   @saved.change(it => it.keep(place, drawn))
 }

@@ -1,8 +1,8 @@
 import ./rules/town { Corner }
 
 // With only three towns, generated moves often come back to one.
-type TownNumber = Int where 0 <= it < 3
-type Move = steps(List<Heading>) | rub_out | take_back | open_party(TownNumber) | add_candle
+type TownIndex = Int where 0 <= it < 3
+type Move = steps(List<Heading>) | rub_out | take_back | open_party(TownIndex) | add_candle
 
 // The three towns' first cakes, and the biggest blasts that they allow.
 const first_candles = [4, 5, 6]
@@ -36,10 +36,10 @@ test "drawing, Undo, candles and changing towns agree with a plain model" (moves
         book.take_back()
         if earlier.pop() is some(corners) { drawn[open] = corners }
       }
-      :open_party(number) => {
-        book.open_party(number)
-        open = number
-        candles = first_candles[number]
+      :open_party(index) => {
+        book.open_party(index)
+        open = index
+        candles = first_candles[index]
         earlier.clear()
       }
       :add_candle => if candles < most_candles[open] {
@@ -48,7 +48,7 @@ test "drawing, Undo, candles and changing towns agree with a plain model" (moves
       }
     }
 
-    expect book.party_number == open and book.road.corners == drawn[open]
+    expect book.party_index == open and book.road.corners == drawn[open]
     expect book.can_undo() == not earlier.is_empty()
     expect book.party().birthday.candles == candles
     expect book.can_add_candle() == (candles < most_candles[open])

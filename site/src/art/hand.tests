@@ -23,9 +23,9 @@ fn points_on_crayon(road: Road) -> List<Point> {
 }
 
 test "wherever the crayon is held, it draws only as far as the hand moves" {
-  number = each(0..parties.size)
-  wanted = parties[number].winning_road()
-  var book = Sketchbook(number)
+  index = each(0..parties.size)
+  wanted = parties[index].winning_road()
+  var book = Sketchbook(index)
   for next in wanted.corners[1..] {
     street = position(wanted.town, next) - position(wanted.town, book.road.end())
     resting = copy book
@@ -78,9 +78,9 @@ const slip = 12.5
 
 test "in every town, a press on any part of an arrow draws just its street, however the hand slips" {
   set_time_limit(120s)
-  number = each(0..parties.size)
-  for (road, heading) in arrows_in(parties[number].town) {
-    var book = Sketchbook(number, saved: road.directions())
+  index = each(0..parties.size)
+  for (road, heading) in arrows_in(parties[index].town) {
+    var book = Sketchbook(index, saved: road.directions())
     wanted = road.corners + [road.end().toward(heading)]
     for pressed in points_on_arrow(road, heading) {
       press(edit book, pressed)
@@ -98,10 +98,10 @@ test "in every town, a press on any part of an arrow draws just its street, howe
 
 test "in every town, a drag from an arrow draws on to any next corner, and going back rubs it out" {
   set_time_limit(120s)
-  number = each(0..parties.size)
-  town = parties[number].town
+  index = each(0..parties.size)
+  town = parties[index].town
   for (road, heading) in arrows_in(town) {
-    var book = Sketchbook(number, saved: road.directions())
+    var book = Sketchbook(index, saved: road.directions())
     (pressed, next) = (points_on_arrow(road, heading)[0], road.end().toward(heading))
     var longer = copy road
     _ = longer.extend(next)
@@ -127,9 +127,9 @@ test "in every town, a drag from an arrow draws on to any next corner, and going
 
 test "in every town, a press at the road's end is never taken for one on an arrow" {
   set_time_limit(120s)
-  number = each(0..parties.size)
-  for (road, _) in arrows_in(parties[number].town) {
-    var book = Sketchbook(number, saved: road.directions())
+  index = each(0..parties.size)
+  for (road, _) in arrows_in(parties[index].town) {
+    var book = Sketchbook(index, saved: road.directions())
     for eighth in 0..8 {
       press(edit book, position(road.town, road.end()) + sketch.on_circle(F64(eighth) / 8.0, 35.0))
       expect book.road.corners == road.corners

@@ -1,5 +1,6 @@
-// Players know a surprise party by its number. In `parties`, they come after the eight towns.
-import ./parties { eight_towns, surprises }
+// A party's index is its position in `parties`, from 0, and players never see it. A number is what
+// they know a surprise party by, from 1, and is always a Surprise.
+import ./parties { Party, eight_towns, parties, surprises }
 
 pub const surprise_count = 120
 
@@ -7,15 +8,17 @@ claim surprises.size == surprise_count
 
 pub type Surprise = Int where 1 <= it <= surprise_count
 
-pub fn party_number_of(surprise: Surprise) -> Int {
-  claim surprise_at(result) == surprise
+pub fn party_index_of(number: Surprise) -> Int {
+  claim surprise_at(result) == number
 
-  eight_towns.size + surprise - 1
+  eight_towns.size + number - 1
 }
 
+pub fn party_numbered(number: Surprise) -> read Party { parties[party_index_of(number)] }
+
 // Returns none for the eight towns.
-pub fn surprise_at(party_number: Int) -> Surprise? {
-  Surprise.of(party_number - eight_towns.size + 1)
+pub fn surprise_at(party_index: Int) -> Surprise? {
+  Surprise.of(party_index - eight_towns.size + 1)
 }
 
 pub const numbers: List<Surprise> = List.filled_by(surprise_count, i => Surprise(i + 1))

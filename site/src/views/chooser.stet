@@ -3,8 +3,9 @@ import icons { Icon }
 import widgets/dialog
 import ../game
 import ../progress
-import ../rules/numbering { Surprise, TownSize, numbers, party_number_of, surprise_count }
-import ../rules/parties { parties }
+import ../rules/numbering {
+  Surprise, TownSize, numbers, party_index_of, party_numbered, surprise_count,
+}
 import ./lettering { Written }
 import ./pennant { Pennant, describe }
 
@@ -15,7 +16,7 @@ pub view Chooser() {
 
   fn choose(number: Surprise) {
     @is_open = false
-    game.open_party(party_number_of(number))
+    game.open_party(party_index_of(number))
   }
 
   <button class="opener" on.click={@is_open = true}>"Choose a party"</button>
@@ -50,7 +51,7 @@ pub view Chooser() {
 }
 
 view Choice(number: Surprise, on.choose) {
-  live party = parties[party_number_of(number)]
+  live party = party_numbered(number)
   live letter = @party.birthday.host.letter
   live standing = progress.standing(@party)
 

@@ -17,22 +17,22 @@ pub view PartyTabs() {
     id="parties"
     aria-label="Parties"
     items={flags}
-    selected={if game.surprise is none { game.party_number } else { ninth_flag }}
+    selected={if game.surprise is none { game.party_index } else { ninth_flag }}
     on.select={if value == ninth_flag { game.open_surprises() } else { game.open_party(value) }}
     on.mouseup={Window.focus("stage")}
     on.keydown={if event.key is "ArrowLeft" | "ArrowRight" { event.stop_propagation() }}
   >
-    view label(number) { <Flag number={number}/> }
+    view label(index) { <Flag index={index}/> }
   </tabs.Tabs>
 }
 
-view Flag(number: Int) {
-  if eight_towns.get(number) is some(party) {
+view Flag(index: Int) {
+  if eight_towns.get(index) is some(party) {
     standing = progress.standing(party)
     <span class="sr-only">"{party.place}{describe(standing)}"</span>
-    <Pennant letter={party.birthday.host.letter} color={number} standing={standing}/>
+    <Pennant letter={party.birthday.host.letter} color={index} standing={standing}/>
   } else {
     <span class="sr-only">"Surprise parties"</span>
-    <Pennant letter={'?'} color={number} standing={none}/>
+    <Pennant letter={'?'} color={index} standing={none}/>
   }
 }

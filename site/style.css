@@ -100,7 +100,7 @@ h1 .red { font-size: 1.8em; --lettering-weight: 11; }
 .party {
   display: grid;
   /* A long notebook stretches only the last row, so that it can't push the buttons down. */
-  grid-template: "stage invitation" auto "stage trail" auto "controls trail" 1fr / minmax(0, 1fr) 19.75rem;
+  grid-template: "stage invitation" auto "stage notebook" auto "controls notebook" 1fr / minmax(0, 1fr) 19.75rem;
   gap: 0.75rem 1.25rem;
   margin: 0;
   padding: 0;
@@ -138,7 +138,7 @@ h1 .red { font-size: 1.8em; --lettering-weight: 11; }
   main > header { flex-wrap: wrap; justify-content: space-between; column-gap: 0.5rem; }
   h1 { font-size: min(1.45rem, 3.9vw); }
   [role="tablist"] { order: 1; margin-inline: auto; }
-  .party { grid-template: "invitation" "stage" "controls" "trail" / minmax(0, 1fr); }
+  .party { grid-template: "invitation" "stage" "controls" "notebook" / minmax(0, 1fr); }
 
   /* A finger on the picture draws and doesn't scroll, so all of it has to fit on the screen. */
   .stage { justify-self: center; width: min(100% + 2rem, 94dvh * 1000 / 720); }

@@ -17,11 +17,11 @@ pub live text: Text = match show.act {
 fn while_drawing() -> Text {
   if game.refusal is some(refusal) { return story.describe_refusal(refusal) }
   if game.has_new_candle { return story.describe_new_candle(@birthday) }
-  if game.hint is some(hint) and not game.route.corners.starts_with(hint.corners) {
+  if game.hint is some(hint) and not game.road.corners.starts_with(hint.corners) {
     return story.describe_hint(@birthday, hint)
   }
 
-  story.describe_road(@birthday, game.route)
+  story.describe_road(@birthday, game.road)
 }
 
 fn postscript() -> Text {

@@ -17,7 +17,7 @@ var hints_given = 0
 pub live party_index = @book.party_index
 pub live party = @book.party()
 pub live surprise = surprise_at(@party_index)
-pub live route = @book.road
+pub live road = @book.road
 pub live refusal = @book.refusal
 pub live crayon_at = @book.stroke?.hand.tip
 pub live has_new_candle = @book.has_new_candle

@@ -9,7 +9,7 @@ test "the page says why a road can't cross itself or go back to a booth" {
   tab = open_tab("/")
   draw(tab, "NESW")
   expect road_drawn(tab) == "NES" and caption(tab) == "The road can't cross itself."
-  expect tab.count(css(".opening")) == 1
+  expect tab.count(css(".arrow")) == 1
   draw(tab, "SENN")
   expect caption(tab) == "Keep the K silent until the last booth."
   draw(tab, "W")
@@ -72,8 +72,8 @@ test "a town's road is always as it was left, whatever has happened since" {
       }
     }
 
-    if move is :open_party(_) | :reload and left.get(open) is some(road) {
-      expect path_of(tab, ".road") == road
+    if move is :open_party(_) | :reload and left.get(open) is some(path) {
+      expect path_of(tab, ".road") == path
     }
 
     left[open] = path_of(tab, ".road")
@@ -81,11 +81,11 @@ test "a town's road is always as it was left, whatever has happened since" {
 }
 
 test "a road outlasts a reload even while the crayon is held" {
-  (column, road) = each((0, "N"), (2, "NEE"))
+  (column, directions) = each((0, "N"), (2, "NEE"))
   tab = open_tab("/")
   point_at_corner(tab, 0, 0)
   tab.pointer_down()
   if column > 0 { point_at_corner(tab, column, 0) }
   tab.reload()
-  expect road_drawn(tab) == road
+  expect road_drawn(tab) == directions
 }

@@ -17,7 +17,7 @@ const party_113: Party = surprises[112]
 // The middle of the arrow that's drawn for this direction.
 fn arrow(tab: BrowserTab, initial: Char) -> Point {
   degrees = ("NESW".char_list().find(initial) else panic("that's no direction")) * 90
-  position_of(tab, ".opening[transform$='rotate({degrees})']")
+  position_of(tab, ".arrow[transform$='rotate({degrees})']")
 }
 
 // Presses at the first point, drags through any others, and lets go.
@@ -213,9 +213,9 @@ test "after a parade no arrows show, so a press where one would be draws nothing
   draw(tab, "S")
   just_short = arrow(tab, 'S') - Point { y: 8.0 }
   march_to_end(tab, "")
-  expect tab.count(css(".opening")) == 0
+  expect tab.count(css(".arrow")) == 0
   stroke(tab, [just_short])
-  expect road_drawn(tab) == "S" and tab.count(css(".opening")) == 2
+  expect road_drawn(tab) == "S" and tab.count(css(".arrow")) == 2
   stroke(tab, [just_short])
   expect road_drawn(tab) == "SS"
 }

@@ -15,7 +15,7 @@ pub var distance = 0.0  // This counts streets from the start.
 var stops_passed = 0
 
 // The road can't change during a show, since game.stet ends the show first.
-pub live outcome = parade.march(game.party.birthday, game.route)
+pub live outcome = parade.march(game.party.birthday, game.road)
 pub live is_won = @outcome.ending == :blast
 pub live passed: List<parade.Stop> = @outcome.stops[..@stops_passed]
 pub live breath = breath_after(@passed)
@@ -23,11 +23,11 @@ pub live is_playing = @act is not :drawing | :over
 live is_heard = @outcome.stops.last()?.effect == :heard
 pub live is_close_up = @is_heard and @act is :hush | :ahem | :speaking | :over
 
-live last_distance = @outcome.streets_walked(game.route)
-pub live ends_at_cake = game.route.corners[@last_distance] == game.route.town.cake
+live last_distance = @outcome.streets_walked(game.road)
+pub live ends_at_cake = game.road.corners[@last_distance] == game.road.town.cake
 
 pub fn start() {
-  if @is_playing or not game.route.is_begun() { return }
+  if @is_playing or not game.road.is_begun() { return }
   game.settle()
   play()
 }
@@ -107,7 +107,7 @@ fn speak() {
 // A blast counts from the moment that it goes off, even if the show is stopped just afterward.
 fn announce_ending() {
   word = @outcome.stops.last()?.word else return
-  if Blast.along(game.party, game.route) is some(blast) {
+  if Blast.along(game.party, game.road) is some(blast) {
     progress.record(blast)
     sound.blast(word)
   } else if @is_heard {

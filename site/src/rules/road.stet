@@ -1,4 +1,4 @@
-// The parade's route. Only this file can change one, so no gesture can break the claims below.
+// The parade's road. Only this file can change one, so no gesture can break the claims below.
 import ./booth { Booth }
 import ./town { Corner, Heading, Town }
 

@@ -24,10 +24,10 @@ view DrawingButtons() {
   <button disabled={not game.can_undo} on.click={game.take_back()}>
     <Icon name={icons.undo_2}/>"Undo"
   </button>
-  <button disabled={not game.route.is_begun()} on.click={game.rub_out()}>
+  <button disabled={not game.road.is_begun()} on.click={game.rub_out()}>
     <Icon name={icons.eraser}/>"Rub out"
   </button>
-  <button class="primary" disabled={not game.route.is_begun()} on.click={show.start()}>
+  <button class="primary" disabled={not game.road.is_begun()} on.click={show.start()}>
     <Icon name={icons.drum}/>"March!"
   </button>
 }

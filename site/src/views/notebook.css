@@ -1,6 +1,6 @@
 .notebook {
   --line: 1.85rem;
-  grid-area: trail;
+  grid-area: notebook;
   min-height: calc(var(--line) * 4);
   margin: 0;
   padding: 0 0.8rem 0 1.7rem;

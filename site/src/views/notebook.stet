@@ -17,7 +17,7 @@ pub view Notebook() {
 
   <ol class="notebook" aria-label="Words on the road">
     <li><Written text={@first_word}/>" "<Pronunciation word={@first_word}/>" "<b>"start"</b></li>
-    for i, word in game.route.spellings(@first_word) key i {
+    for i, word in game.road.spellings(@first_word) key i {
       if show.passed.get(i) is some(stop) {
         <li class={stop.effect}>
           <Written text={stop.word}/>" "

@@ -6,8 +6,8 @@ import ../art/sketch { Point }
 import ../game
 import ../show
 import ./cake { Cake }
+import ./drawing { Arrows, CrayonRoad, Hint, WaxCrayon }
 import ./marchers { Marchers, Pose }
-import ./route { Hint, Openings, Route, WaxCrayon }
 import ./scenery { Scenery }
 import ./stall { Stall }
 
@@ -32,14 +32,10 @@ pub view TownMap() {
     on.pointercancel={game.end_stroke(event.id)}
   >
     <Scenery town={@town}/>
-    <Route road={game.route}/>
+    <CrayonRoad road={game.road}/>
     if game.hint is some(hint) { <Hint road={hint}/> }
     for corner, booth in @town.booths {
-      <Stall
-        booth={booth}
-        at={position(@town, corner)}
-        is_on_road={game.route.corners.has(corner)}
-      />
+      <Stall booth={booth} at={position(@town, corner)} is_on_road={game.road.corners.has(corner)}/>
     }
     <g transform="translate({position(@town, @town.cake).svg()}) translate(0 28) scale(0.54)">
       <Cake candles={game.party.birthday.candles}/>
@@ -47,9 +43,9 @@ pub view TownMap() {
     <rect class="veil" class.drawn={show.act != :drawing} width="100%" height="100%"/>
     <Procession/>
     if show.act == :drawing {
-      <Openings road={game.route}/>
+      <Arrows road={game.road}/>
       <WaxCrayon
-        at={game.crayon_at else crayon.resting_tip(game.route)}
+        at={game.crayon_at else crayon.resting_tip(game.road)}
         is_held={game.crayon_at is not none}
       />
     }
@@ -69,7 +65,7 @@ view Procession() {
 
   live offset = Point { y: if show.act == :drawing { -14.0 } else { 16.0 } }
   live size = Point { x: @line.width(), y: @line.height() } * @scale - @offset
-  live at = layout.keep_inside(layout.along(game.route, show.distance), @size)
+  live at = layout.keep_inside(layout.along(game.road, show.distance), @size)
   live pose: Pose = match (show.act, show.passed.last()?.effect) {
     (:walking, _) => :walking
     (_, some(:nonsense)) => :sitting

@@ -1,4 +1,4 @@
-.route path, .opening {
+.crayon-road path, .arrow {
   fill: none;
   stroke: var(--red);
 }
@@ -8,7 +8,7 @@
 .second-coat { stroke-width: 5; }
 .hint { fill: none; stroke: var(--blue); stroke-width: 8; stroke-dasharray: 0.1 17; }
 
-.opening {
+.arrow {
   stroke-width: 5;
   animation: beckon 0.9s ease-in-out infinite alternate;
 }

@@ -1,4 +1,4 @@
-// The road, and the crayon that draws it.
+// What's drawn over the town: the road, a hint's dots, the arrows and the crayon.
 import ../art/arrows
 import ../art/crayon
 import ../art/layout { position }
@@ -9,10 +9,10 @@ fn first_coat(points: [Point]) -> Text { sketch.line_through(points, 9.0) }
 
 fn second_coat(points: [Point]) -> Text { sketch.line_through(points, 17.0, seed: 1) }
 
-pub view Route(road: Road) {
+pub view CrayonRoad(road: Road) {
   live points = road.corners.map(corner => position(road.town, corner))
 
-  <g class="route" aria-hidden="true">
+  <g class="crayon-road" aria-hidden="true">
     <path
       class="start"
       transform="translate({@points[0].svg()})"
@@ -27,10 +27,10 @@ pub view Hint(road: Road) {
   <path class="hint" d={first_coat(road.corners.map(it => position(road.town, it)))}/>
 }
 
-pub view Openings(road: Road) {
+pub view Arrows(road: Road) {
   for arrow in arrows.ahead_of(road) {
     <path
-      class="opening"
+      class="arrow"
       transform="translate({arrow.middle.svg()}) rotate({Int(arrow.heading) * 90})"
       d="M-9 5 L0 -6 L9 5"
     />

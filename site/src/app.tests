@@ -159,7 +159,7 @@ test "in every town, the buttons stay right under the picture as the notebook fi
   tab.resize(width, height)
   for party in eight_towns {
     tab.click(role(:tab, party.place))
-    draw(tab, party.solution)
+    draw(tab, party.hint_directions)
     (picture, controls) = (tab.bounding_box(css("#stage")), tab.bounding_box(css(".controls")))
     expect controls.y.is_near(picture.y + picture.height + 12.0, 1.0)
   }
@@ -184,7 +184,7 @@ test "with a grand party's star road drawn, the caption and March are in view" {
   // Number 84 has one of the longest invitations, and 105 one of the longest names.
   for number in [84, 105, 120] {
     choose(tab, number)
-    draw(tab, surprises[number - 1].star_route)
+    draw(tab, surprises[number - 1].star_directions)
     expect not tab.overflows_horizontally(css("html")) and not tab.overflows_horizontally(css("h2"))
     for target in [css("#caption"), "March!"] { expect is_in_window(tab, target, width, height) }
   }

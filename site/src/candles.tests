@@ -277,7 +277,7 @@ test "on a phone, the three buttons fit under a long invitation, and a tap adds 
   tab.store(:local, "last_surprise", "84")
   tab.click(ninth_flag)
   party = surprises[83]
-  march_to_end(tab, party.solution)
+  march_to_end(tab, party.hint_directions)
   expect_three_buttons_in_view(tab, 390, 800)
   tab.tap(one_more)
   expect_candles(tab, party.birthday.candles + 1)

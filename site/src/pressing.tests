@@ -238,8 +238,12 @@ test "a tap on any control does all that a click does, and leaves the keys doing
 
   for party in eight_towns { tour.push((role(:tab, party.place), "E")) }
   tour += [
-    (role(:tab, "Crumb Common"), "S"), ("Hint", "S"), ("Undo", ""),
-    ("Rub out", eight_towns[1].solution), ("March!", ""), ("Stop", ""),
+    (role(:tab, "Crumb Common"), "S"),
+    ("Hint", "S"),
+    ("Undo", ""),
+    ("Rub out", eight_towns[1].hint_directions),
+    ("March!", ""),
+    ("Stop", ""),
   ]
 
   for closing in ["Change the road", "Next party"] {
@@ -351,7 +355,7 @@ test "at the foot of the page, Undo and Rub out stay where they are, to be press
 test "the next party's page is only as long as it needs to be" {
   set_time_limit(120s)
   tab = open_touch_screen(390, 800)
-  march_to_end(tab, eight_towns[0].solution)
+  march_to_end(tab, eight_towns[0].hint_directions)
   scroll_to_foot(tab)
   tab.tap("Next party")
   notebook = tab.bounding_box(css(".notebook"))

@@ -16,7 +16,7 @@ test "every party can be won on the page, one after another" {
       css("#goal"),
       "Make {candles} new words with a silent {Char("KBGWUTEK"[i])},",
     )
-    march_to_end(tab, eight_towns[i].solution)
+    march_to_end(tab, eight_towns[i].hint_directions)
     expect caption(tab).starts_with("{word}! With {candles} breaths,")
     expect caption(tab).contains("Everyone has been heard!") == (i == 7)
   }

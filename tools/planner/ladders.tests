@@ -23,8 +23,8 @@ test "there's no climb if it would take too many new booths" {
 
 test "no surprise party takes a rare word, to win or to earn its star" {
   for party in surprises {
-    for directions in [party.solution, party.star_route] {
-      road = Road.following(party.town, directions) else panic("a route leaves the streets")
+    for directions in [party.hint_directions, party.star_directions] {
+      road = Road.following(party.town, directions) else panic("a road leaves the streets")
       expect not road.spellings(party.birthday.first_word).any(word => is_rare(word))
     }
   }

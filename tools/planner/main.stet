@@ -39,8 +39,8 @@ const drafts_a_seed = 40_000
 data Proposal {
   birthday: Birthday,
   town: Town,
-  solution: Text,
-  star_route: Text,
+  hint_directions: Text,
+  star_directions: Text,
   most_breath: Int,
   unjudged: List<Text>,
 }
@@ -65,8 +65,8 @@ fn choose_booths(edit rng: Rng, ladders: Ladders, host: Host, candles: Int) -> F
 // Returns none unless the town is a real puzzle, with no booth or corner that's only for show.
 fn as_puzzle(birthday: Birthday, spellings: Spellings, town: Town) -> Proposal? {
   found = survey(spellings, town)
-  solution = try found.neat_roads.get(birthday.candles)
-  star_route = try found.neat_roads.get(found.most_breath)
+  hint_directions = try found.neat_roads.get(birthday.candles)
+  star_directions = try found.neat_roads.get(found.most_breath)
   distances = drafts.distances(town)
   is_puzzle = found.most_breath > birthday.candles
     and found.neat_roads.any((breath, _) => breath < birthday.candles)
@@ -76,7 +76,14 @@ fn as_puzzle(birthday: Birthday, spellings: Spellings, town: Town) -> Proposal? 
   if not is_puzzle { return none }
 
   unjudged = found.unjudged.keys().sorted()
-  Proposal { birthday, town, solution, star_route, most_breath: found.most_breath, unjudged }
+  Proposal {
+    birthday,
+    town,
+    hint_directions,
+    star_directions,
+    most_breath: found.most_breath,
+    unjudged,
+  }
 }
 
 fn propose(options: Options, ladders: Ladders, seed: Int) -> Proposal? {
@@ -105,8 +112,8 @@ fn Proposal.source(self) -> Text {
       town: Town.parse({quotes}
         {plan}
         {quotes}),
-      solution: "{@solution}",
-      star_route: "{@star_route}",
+      hint_directions: "{@hint_directions}",
+      star_directions: "{@star_directions}",
       most_breath: {@most_breath},
     },
     """

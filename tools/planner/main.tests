@@ -8,7 +8,7 @@ test "a town's plan reads back as the same town" {
   }
 }
 
-test "a proposal's two routes win by the game's own rules" {
+test "a proposal's two roads win by the game's own rules" {
   set_time_limit(120s)
   (options, ladders) = (Options { host: :k, candles: 4, allows_new: true }, Ladders(:k))
   var seed = 0, found: Proposal? = none
@@ -20,10 +20,10 @@ test "a proposal's two routes win by the game's own rules" {
   proposal = found else panic("the loop ended without a proposal")
   expect proposal.most_breath > 4
   for (directions, breath) in [
-    (proposal.solution, 4),
-    (proposal.star_route, proposal.most_breath),
+    (proposal.hint_directions, 4),
+    (proposal.star_directions, proposal.most_breath),
   ] {
-    road = Road.following(proposal.town, directions) else panic("a route leaves the streets")
+    road = Road.following(proposal.town, directions) else panic("a road leaves the streets")
     marched = parade.march(proposal.birthday, road)
     expect marched.ending == :blast and marched.breath == breath
   }

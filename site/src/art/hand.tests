@@ -24,7 +24,7 @@ fn points_on_crayon(road: Road) -> List<Point> {
 
 test "wherever the crayon is held, it draws only as far as the hand moves" {
   index = each(0..parties.size)
-  wanted = parties[index].winning_road()
+  wanted = parties[index].hinted_road()
   var book = Sketchbook(index)
   for next in wanted.corners[1..] {
     street = position(wanted.town, next) - position(wanted.town, book.road.end())

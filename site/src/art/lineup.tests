@@ -4,7 +4,7 @@ import ../rules/parties { parties }
 
 test "at every stop the marchers spell the word, hold hands, and have one birthday letter" {
   party = parties[each(0..parties.size)]
-  stops = parade.march(party.birthday, party.winning_road()).stops
+  stops = parade.march(party.birthday, party.hinted_road()).stops
   for i, stop in stops {
     line = Lineup(party.birthday, stops[..i + 1])
     expect line.word() == stop.word

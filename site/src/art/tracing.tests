@@ -1,8 +1,8 @@
 import ../rules/parties { parties }
 
-test "a shaky hand can trace each town's solution, and rub it out by going back" (seed: u8) {
+test "a shaky hand can trace each town's hinted road, and rub it out by going back" (seed: u8) {
   for party in parties {
-    wanted = party.winning_road()
+    wanted = party.hinted_road()
     points = List.filled_by(wanted.corners.size, i => {
       layout.position(party.town, wanted.corners[i]) + sketch.jitter(Int(seed) * 40 + i, 50.0)
     })

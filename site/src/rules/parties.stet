@@ -12,9 +12,9 @@ pub data Party {
   invitation: Text,
   birthday: Birthday,
   town: Town,
-  solution: Text,    // The compass directions of a route that blows out the candles.
-  star_route: Text,  // Those of a route that earns the star.
-  most_breath: Int,  // No route in the town makes a bigger blast than this.
+  hint_directions: Text,  // The road that hints follow, which blows out this cake.
+  star_directions: Text,  // A road that earns the star.
+  most_breath: Int,       // No road in the town makes a bigger blast than this.
 }
 
 pub const parties: List<Party> = eight_towns + surprises
@@ -34,13 +34,13 @@ pub const eight_towns: List<Party> = [
   great_knocking,
 ]
 
-// The build draws each solution as a road, and marches it by the game's own rules.
+// The build draws each hinted road, and marches it by the game's own rules.
 const can_every_town_be_won: Bool = parties.all(is_solved)
 
 claim can_every_town_be_won
 
 fn is_solved(party: Party) -> Bool {
-  parade.march(party.birthday, party.winning_road()).ending == :blast
+  parade.march(party.birthday, party.hinted_road()).ending == :blast
 }
 
 // The same goes for each cake that a party's can grow to.
@@ -61,7 +61,7 @@ const can_every_star_be_earned: Bool = parties.all(earns_its_star)
 claim can_every_star_be_earned
 
 fn earns_its_star(party: Party) -> Bool {
-  road = Road.following(party.town, party.star_route) else return false
+  road = Road.following(party.town, party.star_directions) else return false
   marched = parade.march(party.birthday, road)
   marched.ending == :blast and marched.breath == party.most_breath
 }
@@ -79,15 +79,15 @@ const does_every_party_start_silent: Bool = parties.all(party => {
 
 claim does_every_party_start_silent
 
-// The same party on another birthday. Its solution has just enough breath for the first cake, so
-// on a bigger one the hints follow the star's route.
+// The same party on another birthday. Its hinted road has just enough breath for the first cake, so
+// on a bigger one the hints follow the star's road.
 pub fn Party.with_candles(self, candles: Int) -> Party {
   claim result.birthday == Birthday { ..@birthday, candles }
   claim result.place == @place and result.most_breath == @most_breath
   claim identical(result.town, @town)
 
-  solution = if candles > @birthday.candles { @star_route } else { @solution }
-  Party { ..self, birthday: Birthday { ..@birthday, candles }, solution }
+  hint_directions = if candles > @birthday.candles { @star_directions } else { @hint_directions }
+  Party { ..self, birthday: Birthday { ..@birthday, candles }, hint_directions }
 }
 
 // A cake grows from its first size, for as long as some road has breath enough for it.
@@ -107,16 +107,16 @@ pub fn Party.is_in_game(self) -> Bool {
   parties.any(first => first.allows_candles(candles) and first.with_candles(candles) == self)
 }
 
-pub fn Party.winning_road(self) -> Road {
+pub fn Party.hinted_road(self) -> Road {
   claim identical(result.town, @town)
 
-  Road.following(@town, @solution) else panic("a solution breaks the rules of the road")
+  Road.following(@town, @hint_directions) else panic("a hint breaks the rules of the road")
 }
 
-// The solution as far as this many booths. With the last booth comes the rest of the way.
+// The hinted road as far as this many booths. With the last booth comes the rest of the way.
 pub fn Party.hint(self, booths: Int) -> Road {
   require booths > 0
-  spec whole = @winning_road()
+  spec whole = @hinted_road()
   claim identical(result.town, @town) and whole.corners.starts_with(result.corners)
   claim if booths < whole.visits().size {
     result.corners.size == whole.visits()[booths - 1].distance + 1
@@ -124,7 +124,7 @@ pub fn Party.hint(self, booths: Int) -> Road {
     result.corners == whole.corners
   }
 
-  var road = @winning_road()
+  var road = @hinted_road()
   visits = road.visits()
   if booths < visits.size { road.cut_back_to(road.corners[visits[booths - 1].distance]) }
   road
@@ -143,8 +143,8 @@ const little_knocking = Party {
      |               |       |
      .  ===  .  ===  -N ===  .  ===  #
     """),
-  solution: "NEEEESSWWSEE",
-  star_route: "NEEEESSWWSEE",
+  hint_directions: "NEEEESSWWSEE",
+  star_directions: "NEEEESSWWSEE",
   most_breath: 4,
 }
 
@@ -161,8 +161,8 @@ const crumb_common = Party {
      |       |       |       |       |       |
      .  === L>J ===  .  === A>I ===  .  ===  +O
     """),
-  solution: "EESSSENNNEESWSSEN",
-  star_route: "SSSENNNESSSENNNEESWSSEN",
+  hint_directions: "EESSSENNNEESWSSEN",
+  star_directions: "SSSENNNESSSENNNEESWSSEN",
   most_breath: 7,
 }
 
@@ -179,8 +179,8 @@ const gnome_green = Party {
      |       |               |       |       |
     L>N ===  .  ===  .  ===  -T ===  .  === N>H
     """),
-  solution: "SENESSWSEEEENWNNES",
-  star_route: "SENEESSWWWSEEEEENWNNES",
+  hint_directions: "SENESSWSEEEENWNNES",
+  star_directions: "SENEESSWWWSEEEEENWNNES",
   most_breath: 7,
 }
 
@@ -199,8 +199,8 @@ const wrens_wreck = Party {
      |       |       |       |               |
      .  ===  .  ===  .       .  ===  .  ===  -R
     """),
-  solution: "NEESENNEESSWSWSEEN",
-  star_route: "NESSWSEENNENWNEEESSWSWSEEN",
+  hint_directions: "NEESENNEESSWSWSEEN",
+  star_directions: "NESSWSEENNENWNEEESSWSWSEEN",
   most_breath: 8,
 }
 
@@ -219,8 +219,8 @@ const biscuit_bay = Party {
      |       |       |       |       |       |
      @  ===  .  ===  .  === D>L ===  .  === G>Q
     """),
-  solution: "EENNENWWWNEEEEESSWSSEN",
-  star_route: "NNESSEENWNENWWWNEEEEESSWSSEN",
+  hint_directions: "EENNENWWWNEEEEESSWSSEN",
+  star_directions: "NNESSEENWNENWWWNEEEEESSWSSEN",
   most_breath: 8,
 }
 
@@ -239,8 +239,8 @@ const whistle_stop = Party {
      |       |               |       |       |
      -S ===  .  === B>R ===  .  ===  .  ===  -L
     """),
-  solution: "SESSSEENWNNNEESSSSENNNN",
-  star_route: "SEESWSWSEEENNNESSSENNNN",
+  hint_directions: "SESSSEENWNNNEESSSSENNNN",
+  star_directions: "SEESWSWSEEENNNESSSENNNN",
   most_breath: 8,
 }
 
@@ -259,8 +259,8 @@ const mute_lane = Party {
      |       |       |       |       |       |       |
     C>B ===  .  ===  .  === S>C ===  .  ===  .  ===  #
     """),
-  solution: "SEENNWWNNEEEESSWSSEEE",
-  star_route: "SEENNWWNNEEEEEESWWSEESWWWSEEE",
+  hint_directions: "SEENNWWNNEEEESSWSSEEE",
+  star_directions: "SEENNWWNNEEEEEESWWSEESWWWSEEE",
   most_breath: 9,
 }
 
@@ -279,7 +279,7 @@ const great_knocking = Party {
      |       |               |       |               |
      .  ===  +D ===  .  === D>S ===  .  ===  .  === S>L
     """),
-  solution: "SSEENEENESSSWNWSWWWSEEEEEENNNN",
-  star_route: "ESWSEENNEEESSSWNWSWWWSEEEEEENNNN",
+  hint_directions: "SSEENEENESSSWNWSWWWSEEEEEENNNN",
+  star_directions: "ESWSEENNEEESSSWNWSWWWSEEEEEENNNN",
   most_breath: 11,
 }

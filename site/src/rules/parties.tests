@@ -55,7 +55,7 @@ test "each party starts with its letter silent, in a place of its own" {
 }
 
 test "the first party is the one in the brief" {
-  stops = parade.march(parties[0].birthday, parties[0].winning_road()).stops
+  stops = parade.march(parties[0].birthday, parties[0].hinted_road()).stops
   expect stops.map(stop => stop.word) == ["KNEW", "KNOW", "KNOT", "KNIT", "KIT"]
 }
 
@@ -134,7 +134,7 @@ test "no shortest road wins a surprise party" {
 
 test "a surprise party's hints win without the star" {
   for party in surprises {
-    marched = parade.march(party.birthday, party.winning_road())
+    marched = parade.march(party.birthday, party.hinted_road())
     expect marched.ending == :blast and marched.breath < party.most_breath
   }
 }
@@ -146,7 +146,7 @@ test "no letter hosts two numbers running" {
 }
 
 fn hinted_words(party: Party) -> List<Text> {
-  party.winning_road().spellings(party.birthday.first_word)
+  party.hinted_road().spellings(party.birthday.first_word)
 }
 
 test "no two towns have the same streets, or hints that lead through the same words" {

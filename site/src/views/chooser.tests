@@ -54,10 +54,10 @@ test "a number is the same party in every browser, whatever was opened before" {
 test "a win and then a star are counted once, and a smaller blast takes neither away" {
   set_time_limit(120s)
   (tab, party) = (open_surprise(41), surprises[40])
-  march_to_end(tab, party.solution)
+  march_to_end(tab, party.hint_directions)
   expect caption(tab) == "QUILT! With 6 breaths, the U blows out all 6 candles. Find 7 for a star."
   expect tally(tab) == "1 win and 0 stars"
-  for directions in [party.star_route, party.solution] {
+  for directions in [party.star_directions, party.hint_directions] {
     tab.press("r")
     march_to_end(tab, directions)
     expect caption(tab).contains("blows out") and tally(tab) == "1 win and 1 star"
@@ -71,20 +71,20 @@ test "a win and then a star are counted once, and a smaller blast takes neither 
 test "each number keeps its own road, and the ninth flag goes back to the last after a reload" {
   set_time_limit(120s)
   tab = open_surprise(2)
-  draw(tab, surprises[1].solution[..3])
+  draw(tab, surprises[1].hint_directions[..3])
   tab.click(role(:tab, "Little Knocking"))
   draw(tab, "NE")
   tab.click(ninth_flag)
   choose(tab, 81)
-  draw(tab, surprises[80].solution[..4])
+  draw(tab, surprises[80].hint_directions[..4])
 
   tab.reload()
   tab.click(ninth_flag)
-  expect surprise_shown(tab) == 81 and road_drawn(tab) == surprises[80].solution[..4]
-  draw(tab, surprises[80].solution[4..5])
+  expect surprise_shown(tab) == 81 and road_drawn(tab) == surprises[80].hint_directions[..4]
+  draw(tab, surprises[80].hint_directions[4..5])
   expect tab.is_enabled("Undo")
   choose(tab, 2)
-  expect road_drawn(tab) == surprises[1].solution[..3] and tab.is_disabled("Undo")
+  expect road_drawn(tab) == surprises[1].hint_directions[..3] and tab.is_disabled("Undo")
   choose(tab, 1)
   expect road_drawn(tab) == ""
   for (place, road) in [("Little Knocking", "NE"), ("Crumb Common", "")] {
@@ -96,20 +96,20 @@ test "each number keeps its own road, and the ninth flag goes back to the last a
 test "two tabs can play different numbers at once" {
   set_time_limit(120s)
   (tab, other) = (open_surprise(1), open_surprise(2))
-  for i, it in [tab, other] { draw(it, surprises[i].solution) }
+  for i, it in [tab, other] { draw(it, surprises[i].hint_directions) }
   for it in [tab, other] { it.press("m") }
   tab.click(ninth_flag)
   for it in [tab, other] { it.click("Skip ahead") }
   expect surprise_shown(tab) == 1 and tally(tab) == "2 wins and 0 stars"
   choose(other, 1)
-  expect road_drawn(other) == surprises[0].solution
+  expect road_drawn(other) == surprises[0].hint_directions
 }
 
 test "choosing another number calls off a winning parade" {
   set_time_limit(120s)
   tab = open_surprise(5)
   tab.set_frame_rate(4)
-  draw(tab, surprises[4].solution)
+  draw(tab, surprises[4].hint_directions)
   tab.click("March!")
   wait(2s)
   choose(tab, 6)
@@ -140,8 +140,8 @@ test "the keyboard alone can choose any number, and draws only once it has" {
   expect is_in_window(tab, css("#choice-120"), 390, 800)
   tab.press("enter")
   expect surprise_shown(tab) == 120 and tab.stored(:local, "roads") is none
-  draw(tab, surprises[119].solution[..2])
-  expect road_drawn(tab) == surprises[119].solution[..2]
+  draw(tab, surprises[119].hint_directions[..2])
+  expect road_drawn(tab) == surprises[119].hint_directions[..2]
 }
 
 test "on a phone all nine flags show, and a finger can choose number 120" {

@@ -32,7 +32,7 @@ test "everyone has been heard in whichever town is won last, and Next party open
   tab = open_tab("/")
   for party in eight_towns.filter(it => it.place != "Gnome Green") {
     tab.click(role(:tab, party.place))
-    march_to_end(tab, party.solution)
+    march_to_end(tab, party.hint_directions)
   }
 
   tab.click(role(:tab, "Gnome Green"))
@@ -46,12 +46,12 @@ test "everyone has been heard in whichever town is won last, and Next party open
 test "Next party goes round from 120, past the numbers that are won" {
   set_time_limit(120s)
   tab = open_surprise(1)
-  win_by_hints(tab, surprises[0].solution)
+  win_by_hints(tab, surprises[0].hint_directions)
   tab.click("Next party")
   expect surprise_shown(tab) == 2
-  win_by_hints(tab, surprises[1].solution)
+  win_by_hints(tab, surprises[1].hint_directions)
   choose(tab, 120)
-  win_by_hints(tab, surprises[119].solution)
+  win_by_hints(tab, surprises[119].hint_directions)
   tab.click("Next party")
   expect surprise_shown(tab) == 3 and tab.count(css("[role=tab] .waiting")) == 8
   expect tally(tab) == "3 wins and 0 stars" and tab.stored(:local, "last_surprise") == "3"
@@ -61,10 +61,10 @@ test "with the last of the 120 won, the caption says so and Next party goes" {
   set_time_limit(120s)
   tab = open_surprise(2)
   tab.store(:local, "blasts", saved_wins(surprises[2..]))
-  march_to_end(tab, surprises[1].solution)
+  march_to_end(tab, surprises[1].hint_directions)
   expect caption(tab) == "COBS! With 4 breaths, the B blows out all 4 candles. Find 5 for a star."
   tab.click("Next party")
-  march_to_end(tab, surprises[0].star_route)
+  march_to_end(tab, surprises[0].star_directions)
   expect caption(tab)
     == "KEELS! With 5 breaths, the K blows out all 4 candles. All 120 surprise parties are won! A star!"
   expect not tab.is_visible("Next party")
@@ -89,7 +89,7 @@ test "a save of just the eight towns opens, and Great Knocking leads on to the s
     == "KEEL! With 9 breaths, the K blows out all 9 candles. Everyone has been heard! Find 11 for a star."
   tab.click("Next party")
   expect surprise_shown(tab) == last_opened
-  march_to_end(tab, surprises[last_opened - 1].star_route)
+  march_to_end(tab, surprises[last_opened - 1].star_directions)
   expect caption(tab).ends_with("candles. A star!")
 }
 
@@ -98,7 +98,7 @@ test "until all eight towns are won, Great Knocking leads back to one that was s
   tab = open_surprise(1)
   tab.store(:local, "blasts", saved_wins(eight_towns[..2] + surprises))
   tab.click(role(:tab, "Great Knocking"))
-  march_to_end(tab, eight_towns[7].solution)
+  march_to_end(tab, eight_towns[7].hint_directions)
   expect caption(tab).ends_with("candles. Find 11 for a star.")
   tab.click("Next party")
   expect tab.texts(css("h2")) == ["Gnome Green"]
@@ -110,7 +110,7 @@ test "the longest caption fits a laptop's screen with its buttons" {
   tab.resize(1366, 650)
   tab.store(:local, "blasts", saved_wins(eight_towns))
   tab.click(role(:tab, "Great Knocking, won"))
-  march_to_end(tab, eight_towns[7].solution)
+  march_to_end(tab, eight_towns[7].hint_directions)
   for target in [css("h1"), css("#caption"), "Next party"] {
     expect is_in_window(tab, target, 1366, 650)
   }

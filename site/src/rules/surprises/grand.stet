@@ -20,8 +20,8 @@ pub const grand: List<Party> = [
        |       |       |                               |
        -R ===  .  === S>D ===  .  === R>B ===  .  ===  -D
       """),
-    solution: "SESESEEEENWWWNEENWNEE",
-    star_route: "SESESEEEENWWWNEENWWNEEE",
+    hint_directions: "SESESEEEENWWWNEENWNEE",
+    star_directions: "SESESEEEENWWWNEENWWNEEE",
     most_breath: 9,
   },
   // Number 82
@@ -40,8 +40,8 @@ pub const grand: List<Party> = [
        |       |       |       |       |       |       |
        .  === L>R      .  === R>D ===  .  === C>N ===  .
       """),
-    solution: "SESWSSENEESEENNENWNE",
-    star_route: "SESWSSENEESENESENNNWNE",
+    hint_directions: "SESWSSENEESEENNENWNE",
+    star_directions: "SESWSSENEESENESENNNWNE",
     most_breath: 10,
   },
   // Number 83
@@ -60,8 +60,8 @@ pub const grand: List<Party> = [
        |       |       |                       |       |
        .  === O>E ===  .  === W>E ===  .  ===  +D ===  .
       """),
-    solution: "NEESEESSWNWWSWSEEEEEENWNE",
-    star_route: "NEEESSSWWWSEEEEEENWNE",
+    hint_directions: "NEESEESSWNWWSWSEEEEEENWNE",
+    star_directions: "NEEESSSWWWSEEEEEENWNE",
     most_breath: 9,
   },
   // Number 84
@@ -80,8 +80,8 @@ pub const grand: List<Party> = [
        |       |       |       |       |               |
       N>S ===  .  ===  .       .  ===  .  ===  -T ===  .
       """),
-    solution: "NNESESWSWSEENEESEENWNENN",
-    star_route: "NNESENESSESSEENWNENN",
+    hint_directions: "NNESESWSWSEENEESEENWNENN",
+    star_directions: "NNESENESSESSEENWNENN",
     most_breath: 9,
   },
   // Number 85
@@ -100,8 +100,8 @@ pub const grand: List<Party> = [
        |               |       |       |       |       |
        .  ===  .  === E>D ===  .  ===  .  ===  .  === B>G
       """),
-    solution: "SENEESWSWSESENEENNE",
-    star_route: "SENEESWSWSESENEESENNN",
+    hint_directions: "SENEESWSWSESENEENNE",
+    star_directions: "SENEESWSWSESENEESENNN",
     most_breath: 9,
   },
   // Number 86
@@ -120,8 +120,8 @@ pub const grand: List<Party> = [
        |       |       |       |       |       |       |
        .  === W>S ===  .  === S>G      .  ===  .  ===  .
       """),
-    solution: "SSSSENESENENWWNEENEES",
-    star_route: "SSSSENESENENWNWSWNNEEESEE",
+    hint_directions: "SSSSENESENENWWNEENEES",
+    star_directions: "SSSSENESENENWNWSWNNEEESEE",
     most_breath: 9,
   },
   // Number 87
@@ -140,8 +140,8 @@ pub const grand: List<Party> = [
        |       |       |       |       |       |       |
        .  ===  .  ===  .  ===  .  ===  -S ===  .  === R>A
       """),
-    solution: "SSEEENWNNNESENEESSWSSEN",
-    star_route: "ESEESENNWWNNESENEESSWSSEN",
+    hint_directions: "SSEEENWNNNESENEESSWSSEN",
+    star_directions: "ESEESENNWWNNESENEESSWSSEN",
     most_breath: 10,
   },
   // Number 88
@@ -160,8 +160,8 @@ pub const grand: List<Party> = [
        |       |       |       |       |               |
        @  ===  .  ===  .  ===  .  === H>E ===  .  ===  #
       """),
-    solution: "NNEENEESENNESSSWWSEE",
-    star_route: "NNESEENNESENNESSSWWSEE",
+    hint_directions: "NNEENEESENNESSSWWSEE",
+    star_directions: "NNESEENNESENNESSSWWSEE",
     most_breath: 9,
   },
   // Number 89
@@ -180,8 +180,8 @@ pub const grand: List<Party> = [
        |       |       |       |       |       |       |
       F>M ===  .  === S>C ===  .  === N>P ===  .  === K>F
       """),
-    solution: "ESWSESWSEENESENNNWNEEESSS",
-    star_route: "ESWSESWSEENESENNESSEN",
+    hint_directions: "ESWSESWSEENESENNNWNEEESSS",
+    star_directions: "ESWSESWSEENESENNESSEN",
     most_breath: 9,
   },
   // Number 90
@@ -200,8 +200,8 @@ pub const grand: List<Party> = [
        |       |       |       |               |       |
        .  === N>S ===  .  === W>B ===  .  ===  .  ===  +S
       """),
-    solution: "SENEESWSESSEEENWWNENWNEE",
-    star_route: "SENEESWSWWSSEEENENEENWWNEE",
+    hint_directions: "SENEESWSESSEEENWWNENWNEE",
+    star_directions: "SENEESWSWWSSEEENENEENWWNEE",
     most_breath: 10,
   },
   // Number 91
@@ -220,8 +220,8 @@ pub const grand: List<Party> = [
        |       |       |       |       |       |       |
        @  ===  .  ===  .  ===  +S ===  .       -S ===  .
       """),
-    solution: "NENNNEESWSSEEESENN",
-    star_route: "NENNNEESWSESWSEENESENN",
+    hint_directions: "NENNNEESWSSEEESENN",
+    star_directions: "NENNNEESWSESWSEENESENN",
     most_breath: 10,
   },
   // Number 92
@@ -240,8 +240,8 @@ pub const grand: List<Party> = [
        |       |       |       |       |       |       |
        .  ===  .       .  ===  .  ===  -R ===  .  === R>B
       """),
-    solution: "EESWWSSENESEESENNENN",
-    star_route: "EESWWSSENESEESEENWNWNEEN",
+    hint_directions: "EESWWSSENESEESENNENN",
+    star_directions: "EESWWSSENESEESEENWNWNEEN",
     most_breath: 10,
   },
   // Number 93
@@ -260,8 +260,8 @@ pub const grand: List<Party> = [
        |               |       |       |       |       |
       F>S ===  .  ===  .  ===  .  ===  -S ===  .  === N>H
       """),
-    solution: "SSESWSEENNESESEENWNWNEE",
-    star_route: "SSENNESSESESEENWNWNEE",
+    hint_directions: "SSESWSEENNESESEENWNWNEE",
+    star_directions: "SSENNESSESESEENWNWNEE",
     most_breath: 9,
   },
   // Number 94
@@ -280,8 +280,8 @@ pub const grand: List<Party> = [
        |               |       |       |       |       |
       C>W ===  .  ===  -S ===  .       .  ===  .  ===  .
       """),
-    solution: "ESWSESWSEENENWNNESENEESSWWSSEEN",
-    star_route: "ESWSESWSEENENWNNESEESWSEE",
+    hint_directions: "ESWSESWSEENENWNNESENEESSWWSSEEN",
+    star_directions: "ESWSESWSEENENWNNESEESWSEE",
     most_breath: 9,
   },
   // Number 95
@@ -300,8 +300,8 @@ pub const grand: List<Party> = [
        |               |       |       |       |       |
        .  ===  .  ===  .  === E+D ===  .  === D>S ===  .
       """),
-    solution: "SSSEENNNESSESENENWWNEE",
-    star_route: "SSSEENNNESSSSEENENNWWNEE",
+    hint_directions: "SSSEENNNESSESENENWWNEE",
+    star_directions: "SSSEENNNESSSSEENENNWWNEE",
     most_breath: 10,
   },
   // Number 96
@@ -320,8 +320,8 @@ pub const grand: List<Party> = [
        |       |               |       |       |       |
        .  ===  .  ===  .  ===  -E ===  .       .  === I>E
       """),
-    solution: "NEENESSWSESENNEENWNE",
-    star_route: "NEENESSWSESENESENNNWWNEE",
+    hint_directions: "NEENESSWSESENNEENWNE",
+    star_directions: "NEENESSWSESENESENNNWWNEE",
     most_breath: 10,
   },
   // Number 97
@@ -340,8 +340,8 @@ pub const grand: List<Party> = [
        |       |       |       |       |       |       |
        .  ===  -S      .  ===  .      S>R ===  .  ===  #
       """),
-    solution: "SSSSENENNNEESENESSWWSSEE",
-    star_route: "SSSSENENWNNESENESSESES",
+    hint_directions: "SSSSENENNNEESENESSWWSSEE",
+    star_directions: "SSSSENENWNNESENESSESES",
     most_breath: 9,
   },
   // Number 98
@@ -360,8 +360,8 @@ pub const grand: List<Party> = [
        |       |       |       |       |               |
        @  ===  .  === G>B ===  .  ===  -S ===  .  ===  .
       """),
-    solution: "NNNNESENESSWSSENENENESS",
-    star_route: "NNNNESENESSWWSESEENNENESS",
+    hint_directions: "NNNNESENESSWSSENENENESS",
+    star_directions: "NNNNESENESSWWSESEENNENESS",
     most_breath: 10,
   },
   // Number 99
@@ -380,8 +380,8 @@ pub const grand: List<Party> = [
        |       |       |       |       |       |       |
       A>I ===  .  === L>B ===  .       .  ===  .  ===  .
       """),
-    solution: "ESSSWSEENNENEESSENN",
-    star_route: "ESSSWSEENNEENNESSSENN",
+    hint_directions: "ESSSWSEENNENEESSENN",
+    star_directions: "ESSSWSEENNEENNESSSENN",
     most_breath: 9,
   },
   // Number 100
@@ -400,8 +400,8 @@ pub const grand: List<Party> = [
        |       |       |       |       |       |       |
        .  === I>E      .  ===  .  === R+S      .  ===  .
       """),
-    solution: "SSENNNWNEESSSENEENNE",
-    star_route: "SSENNNWNEESSESSENENNNE",
+    hint_directions: "SSENNNWNEESSSENEENNE",
+    star_directions: "SSENNNWNEESSESSENENNNE",
     most_breath: 9,
   },
   // Number 101
@@ -420,8 +420,8 @@ pub const grand: List<Party> = [
        |                       |       |               |
       D>S ===  .  ===  .  === S>L ===  .  ===  -N ===  #
       """),
-    solution: "EEEESESWWWNWWSSSEEEEEE",
-    star_route: "EEESENESSSWNWWNWWSSSEEEEEE",
+    hint_directions: "EEEESESWWWNWWSSSEEEEEE",
+    star_directions: "EEESENESSSWNWWNWWSSSEEEEEE",
     most_breath: 10,
   },
   // Number 102
@@ -440,8 +440,8 @@ pub const grand: List<Party> = [
        |       |       |       |       |               |
        .  ===  .       .  ===  +S ===  .  ===  .  ===  .
       """),
-    solution: "SENESSWWSEEENNNEEESS",
-    star_route: "SENESSWWSEESENNENWNEEESS",
+    hint_directions: "SENESSWWSEEENNNEEESS",
+    star_directions: "SENESSWWSEESENNENWNEEESS",
     most_breath: 10,
   },
   // Number 103
@@ -460,8 +460,8 @@ pub const grand: List<Party> = [
        |       |       |               |       |       |
        .  ===  .  === M>L ===  .  === L>F ===  .  === T>S
       """),
-    solution: "NNESSSESEEENWNWWNNEEEES",
-    star_route: "NNESSSSEEEENWNWSWNNENEEES",
+    hint_directions: "NNESSSESEEENWNWWNNEEEES",
+    star_directions: "NNESSSSEEEENWNWSWNNENEEES",
     most_breath: 10,
   },
   // Number 104
@@ -480,8 +480,8 @@ pub const grand: List<Party> = [
        |               |       |       |       |       |
       W>B ===  .  === B>T ===  .  === O>E ===  .  ===  .
       """),
-    solution: "SEENNWNEESESSENENNWWNEE",
-    star_route: "SEEENWNWWNEEESESSENENNWWNEE",
+    hint_directions: "SEENNWNEESESSENENNWWNEE",
+    star_directions: "SEEENWNWWNEEESESSENENNWWNEE",
     most_breath: 11,
   },
   // Number 105
@@ -500,8 +500,8 @@ pub const grand: List<Party> = [
        |       |       |                       |       |
        .  === I>E ===  .  ===  -S ===  .  ===  -R ===  #
       """),
-    solution: "EEEEESSESWWNNWSWWSSEEEEE",
-    star_route: "EEEEESSESWWNNWWWSSWSEEEEEE",
+    hint_directions: "EEEEESSESWWNNWSWWSSEEEEE",
+    star_directions: "EEEEESSESWWNNWWWSSWSEEEEEE",
     most_breath: 11,
   },
   // Number 106
@@ -520,8 +520,8 @@ pub const grand: List<Party> = [
        |       |       |       |       |       |       |
        .  === L>E ===  .       -S ===  .  ===  .  ===  #
       """),
-    solution: "SSENENNEESWSSSENNENESSS",
-    star_route: "ESSSENNNNEESWSSSENNENESSS",
+    hint_directions: "SSENENNEESWSSSENNENESSS",
+    star_directions: "ESSSENNNNEESWSSSENNENESSS",
     most_breath: 10,
   },
   // Number 107
@@ -540,8 +540,8 @@ pub const grand: List<Party> = [
        |       |       |       |       |       |       |
       T>C ===  .  === C>F ===  .  === F>R ===  .  ===  .
       """),
-    solution: "EEEEEESWWWWWSESWWSEEENEEE",
-    star_route: "EEEESEESWWWWSWWSEEENESENE",
+    hint_directions: "EEEEEESWWWWWSESWWSEEENEEE",
+    star_directions: "EEEESEESWWWWSWWSEEENESENE",
     most_breath: 11,
   },
   // Number 108
@@ -560,8 +560,8 @@ pub const grand: List<Party> = [
        |               |       |       |       |       |
       N>S ===  .  === W>B ===  .  ===  .       +S ===  .
       """),
-    solution: "SEEENENWNWWWNEEEEEESSWSE",
-    star_route: "SEEENENNWSWSWNNWNEEEEEESSWSE",
+    hint_directions: "SEEENENWNWWWNEEEEEESSWSE",
+    star_directions: "SEEENENNWSWSWNNWNEEEEEESSWSE",
     most_breath: 11,
   },
   // Number 109
@@ -580,8 +580,8 @@ pub const grand: List<Party> = [
        |       |       |       |       |               |
        .  ===  +D ===  .       .  ===  .  ===  +S ===  .
       """),
-    solution: "ESENENWNWSWNNEEESESEE",
-    star_route: "ESENENWNWSWNNEEESENEESS",
+    hint_directions: "ESENENWNWSWNNEEESESEE",
+    star_directions: "ESENENWNWSWNNEEESENEESS",
     most_breath: 10,
   },
   // Number 110
@@ -600,8 +600,8 @@ pub const grand: List<Party> = [
        |       |       |       |       |       |       |
        .  ===  .       .  ===  -T ===  .  === H>N ===  .
       """),
-    solution: "SSSEEESEENWNWNENEESS",
-    star_route: "SSSEEESEENWNWWNNEEEESS",
+    hint_directions: "SSSEEESEENWNWNENEESS",
+    star_directions: "SSSEEESEENWNWWNNEEEESS",
     most_breath: 10,
   },
   // Number 111
@@ -620,8 +620,8 @@ pub const grand: List<Party> = [
        |       |       |               |       |       |
       S>L ===  .  === E>W ===  .  === E>O ===  .  ===  .
       """),
-    solution: "NEESSSWSEEENENWWNENEESS",
-    star_route: "NEESSSWSEEEEENWNWSWNNENEESS",
+    hint_directions: "NEESSSWSEEENENWWNENEESS",
+    star_directions: "NEESSSWSEEEEENWNWSWNNENEESS",
     most_breath: 11,
   },
   // Number 112
@@ -640,8 +640,8 @@ pub const grand: List<Party> = [
        |               |       |       |       |       |
        -S ===  .  === R>S      .  === S>R ===  .  ===  #
       """),
-    solution: "SENNESSENEENWNEESSSWWSEE",
-    star_route: "NESSWSEENENEENWNEESSSWWSEE",
+    hint_directions: "SENNESSENEENWNEESSSWWSEE",
+    star_directions: "NESSWSEENENEENWNEESSSWWSEE",
     most_breath: 10,
   },
   // Number 113
@@ -660,8 +660,8 @@ pub const grand: List<Party> = [
        |       |       |       |       |       |       |
        .  ===  .  === V>F ===  .  === F>M ===  .  === S>N
       """),
-    solution: "SEESEEEENWNWWWWNENEESENES",
-    star_route: "SEESEEEENWWWNNWWNEEESENES",
+    hint_directions: "SEESEEEENWNWWWWNENEESENES",
+    star_directions: "SEESEEEENWWWNNWWNEEESENES",
     most_breath: 12,
   },
   // Number 114
@@ -680,8 +680,8 @@ pub const grand: List<Party> = [
        |       |       |       |       |       |       |
       T+S ===  .  === R>S ===  .       -S ===  .  === N>H
       """),
-    solution: "NESSSWSEENEESENNNES",
-    star_route: "NESSSWSEENENESSEENWNNES",
+    hint_directions: "NESSSWSEENEESENNNES",
+    star_directions: "NESSSWSEENENESSEENWNNES",
     most_breath: 11,
   },
   // Number 115
@@ -700,8 +700,8 @@ pub const grand: List<Party> = [
        |       |       |       |       |               |
        +S ===  .  ===  .  ===  -N ===  .  ===  .  ===  #
       """),
-    solution: "SENNNWNEEEESESESWWWSEEE",
-    star_route: "SENNNWNEEEESWSEEESWWWWSEEEE",
+    hint_directions: "SENNNWNEEEESESESWWWSEEE",
+    star_directions: "SENNNWNEEEESWSEEESWWWWSEEEE",
     most_breath: 11,
   },
   // Number 116
@@ -720,8 +720,8 @@ pub const grand: List<Party> = [
        |       |       |                       |       |
        @  ===  .  ===  +R ===  .  === R>S ===  .  === E+R
       """),
-    solution: "EEEEENWNNWSWWSWNNNEEEEEE",
-    star_route: "EEEEEENWWWNENWWSWSWNNNEEEEEE",
+    hint_directions: "EEEEENWNNWSWWSWNNNEEEEEE",
+    star_directions: "EEEEEENWWWNENWWSWSWNNNEEEEEE",
     most_breath: 11,
   },
   // Number 117
@@ -740,8 +740,8 @@ pub const grand: List<Party> = [
        |               |       |       |               |
        .  ===  .  ===  .  ===  +E ===  .  ===  .  ===  #
       """),
-    solution: "NESSWSEESENENNNEESSWSES",
-    star_route: "NESSWSEENNNEESENESSWSES",
+    hint_directions: "NESSWSEESENENNNEESSWSES",
+    star_directions: "NESSWSEENNNEESENESSWSES",
     most_breath: 10,
   },
   // Number 118
@@ -760,8 +760,8 @@ pub const grand: List<Party> = [
        |               |       |       |               |
       M>L ===  .  === T>S ===  .  ===  .  === L>F ===  .
       """),
-    solution: "EESSSWWSEEEEEENWWNENEN",
-    star_route: "EESSSWWSEEEEEENWWNENWNEE",
+    hint_directions: "EESSSWWSEEEEEENWWNENEN",
+    star_directions: "EESSSWWSEEEEEENWWNENWNEE",
     most_breath: 10,
   },
   // Number 119
@@ -780,8 +780,8 @@ pub const grand: List<Party> = [
        |       |               |       |               |
        @  ===  .  ===  .  ===  .      I>U ===  .  ===  -H
       """),
-    solution: "EEENWNWWNNEEESENESESWWSSEEN",
-    star_route: "NENNWNEEESENESESWWSSEEN",
+    hint_directions: "EEENWNWWNNEEESENESESWWSSEEN",
+    star_directions: "NENNWNEEESENESESWWSSEEN",
     most_breath: 10,
   },
   // Number 120
@@ -800,8 +800,8 @@ pub const grand: List<Party> = [
        |       |       |       |       |       |       |
       D+S ===  .  === G>B ===  .  ===  -S ===  .  === B>G
       """),
-    solution: "NEEESSWWWSSEEEENENWNNEE",
-    star_route: "NEEESSWWWSSEEEENESENNNN",
+    hint_directions: "NEEESSWWWSSEEEENENWNNEE",
+    star_directions: "NEEESSWWWSSEEEENESENNNN",
     most_breath: 10,
   },
 ]

@@ -20,8 +20,8 @@ pub const middling: List<Party> = [
        |               |       |       |       |
        @  ===  .  === T>E ===  .  === E>D ===  .
       """),
-    solution: "NEEEENENWWWWWNEEEEE",
-    star_route: "NEESEENNENWWWWWNEEEEE",
+    hint_directions: "NEEEENENWWWWWNEEEEE",
+    star_directions: "NEESEENNENWWWWWNEEEEE",
     most_breath: 7,
   },
   // Number 42
@@ -40,8 +40,8 @@ pub const middling: List<Party> = [
        |       |       |       |       |       |
        @  ===  .  ===  C+      .  ===  .  === J>L
       """),
-    solution: "EENNWNNEESSEENN",
-    star_route: "EENNWNNEESSESSENNNN",
+    hint_directions: "EENNWNNEESSEENN",
+    star_directions: "EENNWNNEESSESSENNNN",
     most_breath: 7,
   },
   // Number 43
@@ -60,8 +60,8 @@ pub const middling: List<Party> = [
        |       |       |       |       |       |
        .  ===  -S ===  .  ===  .  === N>H ===  .
       """),
-    solution: "SESEESWSEENENNN",
-    star_route: "SESWSESENESENENNN",
+    hint_directions: "SESEESWSEENENNN",
+    star_directions: "SESWSESENESENENNN",
     most_breath: 7,
   },
   // Number 44
@@ -80,8 +80,8 @@ pub const middling: List<Party> = [
        |                                       |
        .  ===  .  === C>W ===  .  === S>D ===  .
       """),
-    solution: "NEEESSWWWSEEEEENN",
-    star_route: "NNESENESSSWWWSEEEEENN",
+    hint_directions: "NEEESSWWWSEEEEENN",
+    star_directions: "NNESENESSSWWWSEEEEENN",
     most_breath: 8,
   },
   // Number 45
@@ -100,8 +100,8 @@ pub const middling: List<Party> = [
        |       |       |               |       |
        +S ===  .       .  ===  .  === O>I ===  .
       """),
-    solution: "SSENNEEESSWWSSEEENN",
-    star_route: "SSENNEEEESWSWSESENN",
+    hint_directions: "SSENNEEESSWWSSEEENN",
+    star_directions: "SSENNEEEESWSWSESENN",
     most_breath: 8,
   },
   // Number 46
@@ -120,8 +120,8 @@ pub const middling: List<Party> = [
        |       |               |       |       |
        .  ===  .  ===  .  ===  .  ===  .  ===  #
       """),
-    solution: "SENEEEESWWSSEES",
-    star_route: "SENEESENESSWWSEES",
+    hint_directions: "SENEEEESWWSSEES",
+    star_directions: "SENEESENESSWWSEES",
     most_breath: 7,
   },
   // Number 47
@@ -140,8 +140,8 @@ pub const middling: List<Party> = [
        |       |       |       |       |       |
        @  ===  .  ===  .       .  === S>H ===  .
       """),
-    solution: "NENNENEESSSSENNNN",
-    star_route: "ENWNENEEESSSENNNN",
+    hint_directions: "NENNENEESSSSENNNN",
+    star_directions: "ENWNENEEESSSENNNN",
     most_breath: 7,
   },
   // Number 48
@@ -160,8 +160,8 @@ pub const middling: List<Party> = [
        |       |               |       |       |
        .  ===  .  === E+R ===  .  === R>S ===  .
       """),
-    solution: "ESSWSESEENNNENESS",
-    star_route: "ESSWSESEEENNNNESS",
+    hint_directions: "ESSWSESEENNNENESS",
+    star_directions: "ESSWSESEEENNNNESS",
     most_breath: 7,
   },
   // Number 49
@@ -180,8 +180,8 @@ pub const middling: List<Party> = [
        |       |       |       |       |       |
        .  ===  -C ===  .  === I>A ===  .  ===  .
       """),
-    solution: "NEEESSSWWSEEEENNWNE",
-    star_route: "NEEESSSWWSEEENENWNE",
+    hint_directions: "NEEESSSWWSEEEENNWNE",
+    star_directions: "NEEESSSWWSEEENENWNE",
     most_breath: 7,
   },
   // Number 50
@@ -200,8 +200,8 @@ pub const middling: List<Party> = [
        |       |       |       |       |       |
       T+S ===  .  ===  .  ===  .  === W>T ===  .
       """),
-    solution: "NNEESEESSSENNNN",
-    star_route: "NESSENNEESSSENNNN",
+    hint_directions: "NNEESEESSSENNNN",
+    star_directions: "NESSENNEESSSENNNN",
     most_breath: 7,
   },
   // Number 51
@@ -220,8 +220,8 @@ pub const middling: List<Party> = [
        |       |       |       |       |       |
        .  ===  .  ===  .       .  ===  .  === D>T
       """),
-    solution: "NNNEESWSSEEEENWNWNEE",
-    star_route: "NNNEESWSSEEESENNNN",
+    hint_directions: "NNNEESWSSEEEENWNWNEE",
+    star_directions: "NNNEESWSSEEESENNNN",
     most_breath: 7,
   },
   // Number 52
@@ -240,8 +240,8 @@ pub const middling: List<Party> = [
        |       |               |       |       |
        .  === S>L ===  .  === E>T ===  .  ===  .
       """),
-    solution: "EESWWSESWSEEEEENNN",
-    star_route: "EESWWSESWSEEENWNENEE",
+    hint_directions: "EESWWSESWSEEEEENNN",
+    star_directions: "EESWWSESWSEEENWNENEE",
     most_breath: 7,
   },
   // Number 53
@@ -260,8 +260,8 @@ pub const middling: List<Party> = [
        |               |       |       |       |
        @  ===  .  === B+S ===  .  ===  .  ===  .
       """),
-    solution: "NNNNESENEESSWSSENE",
-    star_route: "NNNNESENESENESSS",
+    hint_directions: "NNNNESENEESSWSSENE",
+    star_directions: "NNNNESENESENESSS",
     most_breath: 7,
   },
   // Number 54
@@ -280,8 +280,8 @@ pub const middling: List<Party> = [
        |       |       |       |       |       |
        @  ===  .  ===  +R      .  ===  .  ===  .
       """),
-    solution: "NNNNEESSESEENNN",
-    star_route: "NNNNEESSWSSENENESENNN",
+    hint_directions: "NNNNEESSESEENNN",
+    star_directions: "NNNNEESSWSSENENESENNN",
     most_breath: 8,
   },
   // Number 55
@@ -300,8 +300,8 @@ pub const middling: List<Party> = [
        |       |               |               |
        @  ===  .  ===  .  === P>F ===  .  ===  #
       """),
-    solution: "NEENWNWNEEEEESSWSES",
-    star_route: "NEENWNWNEEEEESWWSSSEE",
+    hint_directions: "NEENWNWNEEEEESSWSES",
+    star_directions: "NEENWNWNEEEEESWWSSSEE",
     most_breath: 8,
   },
   // Number 56
@@ -320,8 +320,8 @@ pub const middling: List<Party> = [
        |       |       |       |               |
        .  === E>O ===  .  ===  +S ===  .  ===  .
       """),
-    solution: "SESENNWNWNEEESESEN",
-    star_route: "SESENNWNWNEEEESSEN",
+    hint_directions: "SESENNWNWNEEESESEN",
+    star_directions: "SESENNWNWNEEEESSEN",
     most_breath: 7,
   },
   // Number 57
@@ -340,8 +340,8 @@ pub const middling: List<Party> = [
        |       |               |       |       |
        .  ===  +O ===  .  ===  .  ===  .  ===  #
       """),
-    solution: "SENENWWNEEEESSESS",
-    star_route: "SENENWWNEEEEESWSESS",
+    hint_directions: "SENENWWNEEEESSESS",
+    star_directions: "SENENWWNEEEEESWSESS",
     most_breath: 7,
   },
   // Number 58
@@ -360,8 +360,8 @@ pub const middling: List<Party> = [
        |                               |       |
        @  ===  .  === W>D ===  .  === D>B ===  .
       """),
-    solution: "EEEENWWWNENNEEES",
-    star_route: "EEEENWWWNWNNEEEEES",
+    hint_directions: "EEEENWWWNENNEEES",
+    star_directions: "EEEENWWWNWNNEEEEES",
     most_breath: 7,
   },
   // Number 59
@@ -380,8 +380,8 @@ pub const middling: List<Party> = [
        |       |                       |       |
        .  ===  .  ===  .  ===  .  ===  .  === R>A
       """),
-    solution: "ENWNNEESSSEESENNN",
-    star_route: "ENWNNEESSSEENWNNEES",
+    hint_directions: "ENWNNEESSSEESENNN",
+    star_directions: "ENWNNEESSSEENWNNEES",
     most_breath: 8,
   },
   // Number 60
@@ -400,8 +400,8 @@ pub const middling: List<Party> = [
        |       |       |       |       |       |
        .  === B>C ===  .  === K>F ===  .  ===  #
       """),
-    solution: "NNEESEEESSWWSEE",
-    star_route: "NNEESEEESSWWWSEEE",
+    hint_directions: "NNEESEEESSWWSEE",
+    star_directions: "NNEESEEESSWWWSEEE",
     most_breath: 7,
   },
   // Number 61
@@ -420,8 +420,8 @@ pub const middling: List<Party> = [
        |       |       |       |               |
        .  ===  .  === R>B      .  ===  -L ===  #
       """),
-    solution: "ESSENNNWWNEEEEESSSS",
-    star_route: "ESSENNNWWNEEEESWSSSEE",
+    hint_directions: "ESSENNNWWNEEEEESSSS",
+    star_directions: "ESSENNNWWNEEEESWSSSEE",
     most_breath: 8,
   },
   // Number 62
@@ -440,8 +440,8 @@ pub const middling: List<Party> = [
        |       |       |       |       |       |
        .  ===  .  === I>A ===  .  ===  +S ===  .
       """),
-    solution: "EESWSSSENESENNNNE",
-    star_route: "EESWSSESENESENNWNNE",
+    hint_directions: "EESWSSSENESENNNNE",
+    star_directions: "EESWSSESENESENNWNNE",
     most_breath: 7,
   },
   // Number 63
@@ -460,8 +460,8 @@ pub const middling: List<Party> = [
        |       |       |               |       |
        .  ===  .  ===  .  ===  .  === F>N ===  #
       """),
-    solution: "SSESSEEENWNNNEESWSESS",
-    star_route: "SSSEENWNNEEEESWSESS",
+    hint_directions: "SSESSEEENWNNNEESWSESS",
+    star_directions: "SSSEENWNNEEEESWSESS",
     most_breath: 8,
   },
   // Number 64
@@ -480,8 +480,8 @@ pub const middling: List<Party> = [
        |       |       |       |       |       |
       C>G ===  .  === R>W      .  === K>G ===  .
       """),
-    solution: "SEENNWWNNEEEESSES",
-    star_route: "SEENNWWNNEEEEESSWSE",
+    hint_directions: "SEENNWWNNEEEESSES",
+    star_directions: "SEENNWWNNEEEEESSWSE",
     most_breath: 8,
   },
   // Number 65
@@ -500,8 +500,8 @@ pub const middling: List<Party> = [
        |       |       |               |       |
        .  ===  -D      .  ===  .  ===  .  ===  .
       """),
-    solution: "SSENENNESENNESSS",
-    star_route: "SSENENNWNEESENESSS",
+    hint_directions: "SSENENNESENNESSS",
+    star_directions: "SSENENNWNEESENESSS",
     most_breath: 8,
   },
   // Number 66
@@ -520,8 +520,8 @@ pub const middling: List<Party> = [
        |       |       |       |       |       |
        @  ===  .  ===  .  === R>S ===  .  === H>B
       """),
-    solution: "EEENENWWWWNEENESEESS",
-    star_route: "EEENENWWWWNEENEEESSS",
+    hint_directions: "EEENENWWWWNEENESEESS",
+    star_directions: "EEENENWWWWNEENEEESSS",
     most_breath: 8,
   },
   // Number 67
@@ -540,8 +540,8 @@ pub const middling: List<Party> = [
        |       |       |       |       |       |
        .  ===  .      R>A ===  .       .  ===  .
       """),
-    solution: "NNEESESENNWNEESSS",
-    star_route: "NENWNEESSESENNWNEESSS",
+    hint_directions: "NNEESESENNWNEESSS",
+    star_directions: "NENWNEESSESENNWNEESSS",
     most_breath: 9,
   },
   // Number 68
@@ -560,8 +560,8 @@ pub const middling: List<Party> = [
        |               |       |       |       |
       G>N ===  .  === N>P ===  .  === C>W ===  .
       """),
-    solution: "NNESSSWSEENEENNES",
-    star_route: "NNESSSWSEENESENNNNESS",
+    hint_directions: "NNESSSWSEENEENNES",
+    star_directions: "NNESSSWSEENESENNNNESS",
     most_breath: 9,
   },
   // Number 69
@@ -580,8 +580,8 @@ pub const middling: List<Party> = [
        |               |       |       |       |
       F>S ===  .  === H>N ===  .  ===  -S ===  .
       """),
-    solution: "NENNESSESSENNNWNEE",
-    star_route: "NENNESSSSEENENWNWNEE",
+    hint_directions: "NENNESSESSENNNWNEE",
+    star_directions: "NENNESSSSEENENWNWNEE",
     most_breath: 9,
   },
   // Number 70
@@ -600,8 +600,8 @@ pub const middling: List<Party> = [
        |       |               |               |
        +S ===  .  ===  .  === B>T ===  .  ===  -S
       """),
-    solution: "ENWNEESSESEENWNNE",
-    star_route: "ENWNEESSESEENWNWNNESE",
+    hint_directions: "ENWNEESSESEENWNNE",
+    star_directions: "ENWNEESSESEENWNWNNESE",
     most_breath: 8,
   },
   // Number 71
@@ -620,8 +620,8 @@ pub const middling: List<Party> = [
        |       |       |       |       |       |
       D+S ===  .  === G>B ===  .       .  ===  .
       """),
-    solution: "NNESSSWSEENENWNNEEESSS",
-    star_route: "NNESSSWSEENENWNEESES",
+    hint_directions: "NNESSSWSEENENWNNEEESSS",
+    star_directions: "NNESSSWSEENENWNEESES",
     most_breath: 8,
   },
   // Number 72
@@ -640,8 +640,8 @@ pub const middling: List<Party> = [
        |       |       |               |       |
        .  ===  .       .  === B>R ===  .  ===  #
       """),
-    solution: "NEENNEEESSWNWSSEES",
-    star_route: "NESENNWNEEEESSWNWSSEES",
+    hint_directions: "NEENNEEESSWNWSSEES",
+    star_directions: "NESENNWNEEEESSWNWSSEES",
     most_breath: 9,
   },
   // Number 73
@@ -660,8 +660,8 @@ pub const middling: List<Party> = [
        |       |       |                       |
        .  === L>C ===  .  ===  .  === N>F ===  #
       """),
-    solution: "NENWNEEEEESWWWSESWSEEE",
-    star_route: "NENWNEEEEESWWWSEESES",
+    hint_directions: "NENWNEEEEESWWWSESWSEEE",
+    star_directions: "NENWNEEEEESWWWSEESES",
     most_breath: 8,
   },
   // Number 74
@@ -680,8 +680,8 @@ pub const middling: List<Party> = [
        |       |       |       |       |       |
        @  ===  .  === O>I ===  .  ===  .  === W>T
       """),
-    solution: "ENWNNEEEEESWWWSSENEE",
-    star_route: "ENWNNEENEEESSWWWSSENEE",
+    hint_directions: "ENWNNEEEEESWWWSSENEE",
+    star_directions: "ENWNNEENEEESSWWWSSENEE",
     most_breath: 8,
   },
   // Number 75
@@ -700,8 +700,8 @@ pub const middling: List<Party> = [
        |       |       |       |       |       |
        -K ===  .  === N>L ===  .       .  ===  #
       """),
-    solution: "SEEENWWNENNEEESSSS",
-    star_route: "SEEENWWNEEENWNEESSSS",
+    hint_directions: "SEEENWWNENNEEESSSS",
+    star_directions: "SEEENWWNEEENWNEESSSS",
     most_breath: 8,
   },
   // Number 76
@@ -720,8 +720,8 @@ pub const middling: List<Party> = [
        |       |       |       |               |
        @  ===  .  === R+S      .  ===  .  ===  #
       """),
-    solution: "EENNNWNEEEESWWSSSEE",
-    star_route: "EENNNWNEEEESWWSEESWWSEE",
+    hint_directions: "EENNNWNEEEESWWSSSEE",
+    star_directions: "EENNNWNEEEESWWSEESWWSEE",
     most_breath: 9,
   },
   // Number 77
@@ -740,8 +740,8 @@ pub const middling: List<Party> = [
        |       |       |       |       |       |
        .  ===  .  ===  .       .  === G>Q ===  #
       """),
-    solution: "EEEEESSWWWWSSENEESE",
-    star_route: "EEEEESSWWNWSWWSESENEESE",
+    hint_directions: "EEEEESSWWWWSSENEESE",
+    star_directions: "EEEEESSWWNWSWWSESENEESE",
     most_breath: 9,
   },
   // Number 78
@@ -760,8 +760,8 @@ pub const middling: List<Party> = [
        |       |                               |
        @  ===  .  ===  .  ===  .  ===  .  ===  .
       """),
-    solution: "NEEENWWNWNEESEENESS",
-    star_route: "NEEENWWNWNEESEESSEN",
+    hint_directions: "NEEENWWNWNEESEENESS",
+    star_directions: "NEEENWWNWNEESEESSEN",
     most_breath: 8,
   },
   // Number 79
@@ -780,8 +780,8 @@ pub const middling: List<Party> = [
        |       |       |       |               |
        .  === E>S ===  .  === N>H ===  .  === I>U
       """),
-    solution: "SSESENEESWSEENNN",
-    star_route: "SSSESENNEESWSEENNN",
+    hint_directions: "SSESENEESWSEENNN",
+    star_directions: "SSSESENNEESWSEENNN",
     most_breath: 8,
   },
   // Number 80
@@ -800,8 +800,8 @@ pub const middling: List<Party> = [
        |       |       |       |       |       |
        @  ===  .  ===  .  ===  .  ===  .  ===  +S
       """),
-    solution: "NNNNESSESSEEENWWNEENN",
-    star_route: "NNNNESSESESEENWNNWWNEEE",
+    hint_directions: "NNNNESSESSEEENWWNEENN",
+    star_directions: "NNNNESSESESEENWNNWWNEEE",
     most_breath: 9,
   },
 ]

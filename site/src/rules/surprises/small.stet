@@ -18,8 +18,8 @@ pub const small: List<Party> = [
        |       |                       |
       T>W ===  .  === O>E ===  .  === W>E
       """),
-    solution: "SEEEENWNWWNEEE",
-    star_route: "SEEEENNWSWWNNEEE",
+    hint_directions: "SEEEENWNWWNEEE",
+    star_directions: "SEEEENNWSWWNNEEE",
     most_breath: 5,
   },
   // Number 2
@@ -36,8 +36,8 @@ pub const small: List<Party> = [
        |               |       |       |
        .  === W>T ===  .      T>W ===  .
       """),
-    solution: "SSEENNNESEN",
-    star_route: "SSEENESENNWNE",
+    hint_directions: "SSEENNNESEN",
+    star_directions: "SSEENESENNWNE",
     most_breath: 5,
   },
   // Number 3
@@ -54,8 +54,8 @@ pub const small: List<Party> = [
        |       |       |       |       |
        @  ===  .  ===  S+ ===  .  ===  -O
       """),
-    solution: "NENEESWSEEN",
-    star_route: "NEESENNWWNEEESS",
+    hint_directions: "NENEESWSEEN",
+    star_directions: "NEESENNWWNEEESS",
     most_breath: 6,
   },
   // Number 4
@@ -72,8 +72,8 @@ pub const small: List<Party> = [
        |               |       |       |
        @  ===  .  ===  .  === E>A ===  .
       """),
-    solution: "NEENESSENN",
-    star_route: "EEENWNWSWNNEEEES",
+    hint_directions: "NEENESSENN",
+    star_directions: "EEENWNWSWNNEEEES",
     most_breath: 5,
   },
   // Number 5
@@ -90,8 +90,8 @@ pub const small: List<Party> = [
        |                       |       |
        @  ===  .  === T>S ===  .  ===  -S
       """),
-    solution: "NEEENWWNEEE",
-    star_route: "EEEENWNWWNEEE",
+    hint_directions: "NEEENWWNEEE",
+    star_directions: "EEEENWNWWNEEE",
     most_breath: 5,
   },
   // Number 6
@@ -108,8 +108,8 @@ pub const small: List<Party> = [
        |       |                       |
        @  ===  .  ===  .  === D>L ===  .
       """),
-    solution: "ENWNNESEESEN",
-    star_route: "ENWNNESENESSEN",
+    hint_directions: "ENWNNESEESEN",
+    star_directions: "ENWNNESENESSEN",
     most_breath: 5,
   },
   // Number 7
@@ -126,8 +126,8 @@ pub const small: List<Party> = [
        |               |       |       |
       M>W ===  .  === W>C ===  .  === C>P
       """),
-    solution: "ESWSEENEENN",
-    star_route: "ESWSEENESENNN",
+    hint_directions: "ESWSEENEENN",
+    star_directions: "ESWSEENESENNN",
     most_breath: 5,
   },
   // Number 8
@@ -144,8 +144,8 @@ pub const small: List<Party> = [
        |       |       |       |       |
        @  ===  .  ===  -S      .  === B>Q
       """),
-    solution: "ENNENESSSEN",
-    star_route: "NNESSENNNESSSEN",
+    hint_directions: "ENNENESSSEN",
+    star_directions: "NNESSENNNESSSEN",
     most_breath: 6,
   },
   // Number 9
@@ -162,8 +162,8 @@ pub const small: List<Party> = [
        |       |       |       |       |
        @  ===  .  ===  .       .  ===  .
       """),
-    solution: "NEENWNEEES",
-    star_route: "NEEENWWWNEEEES",
+    hint_directions: "NEENWNEEES",
+    star_directions: "NEEENWWWNEEEES",
     most_breath: 6,
   },
   // Number 10
@@ -180,8 +180,8 @@ pub const small: List<Party> = [
        |       |       |       |       |
        .  === E>S ===  .  === I+S ===  .
       """),
-    solution: "SSENESENENN",
-    star_route: "SSEEENNWSWNNEEE",
+    hint_directions: "SSENESENENN",
+    star_directions: "SSEEENNWSWNNEEE",
     most_breath: 5,
   },
   // Number 11
@@ -198,8 +198,8 @@ pub const small: List<Party> = [
        |       |               |       |
        @  ===  .  ===  .  === B>N ===  #
       """),
-    solution: "NEENNESESS",
-    star_route: "NNNESENESESS",
+    hint_directions: "NEENNESESS",
+    star_directions: "NNNESENESESS",
     most_breath: 5,
   },
   // Number 12
@@ -216,8 +216,8 @@ pub const small: List<Party> = [
        |       |       |       |       |
       T>B ===  .  ===  .  === O>I ===  .
       """),
-    solution: "SSSENNESESENN",
-    star_route: "EEESWWSEESENN",
+    hint_directions: "SSSENNESESENN",
+    star_directions: "EEESWWSEESENN",
     most_breath: 5,
   },
   // Number 13
@@ -234,8 +234,8 @@ pub const small: List<Party> = [
        |               |       |       |
        .  ===  .  ===  -S ===  .  === T>C
       """),
-    solution: "ESEESWSEENNN",
-    star_route: "SESWSEENESENNN",
+    hint_directions: "ESEESWSEENNN",
+    star_directions: "SESWSEENESENNN",
     most_breath: 5,
   },
   // Number 14
@@ -252,8 +252,8 @@ pub const small: List<Party> = [
        |       |       |               |
       A>C ===  .  === E>A ===  .  === R>H
       """),
-    solution: "SESENNESSE",
-    star_route: "SEESWWSEEEEN",
+    hint_directions: "SESENNESSE",
+    star_directions: "SEESWWSEEEEN",
     most_breath: 5,
   },
   // Number 15
@@ -270,8 +270,8 @@ pub const small: List<Party> = [
        |       |       |               |
       S>C ===  .  === S>D ===  .  ===  #
       """),
-    solution: "SSESENNESES",
-    star_route: "SSENNEEESWSES",
+    hint_directions: "SSESENNESES",
+    star_directions: "SSENNEEESWSES",
     most_breath: 5,
   },
   // Number 16
@@ -288,8 +288,8 @@ pub const small: List<Party> = [
        |       |               |       |
        .  === R>V ===  .  === O>A ===  .
       """),
-    solution: "EESSWSEENEN",
-    star_route: "EEESSWWWSEEEENN",
+    hint_directions: "EESSWSEENEN",
+    star_directions: "EEESSWWWSEEEENN",
     most_breath: 6,
   },
   // Number 17
@@ -306,8 +306,8 @@ pub const small: List<Party> = [
        |       |       |       |       |
        .  === W>T      .  ===  -S ===  .
       """),
-    solution: "ESWSSENEEEN",
-    star_route: "ESWSSENEESENN",
+    hint_directions: "ESWSSENEEEN",
+    star_directions: "ESWSSENEESENN",
     most_breath: 5,
   },
   // Number 18
@@ -324,8 +324,8 @@ pub const small: List<Party> = [
        |       |       |       |       |
        .  ===  +T ===  .  ===  F+ ===  .
       """),
-    solution: "NESSEESENNWNE",
-    star_route: "SESENESENNWNE",
+    hint_directions: "NESSEESENNWNE",
+    star_directions: "SESENESENNWNE",
     most_breath: 5,
   },
   // Number 19
@@ -342,8 +342,8 @@ pub const small: List<Party> = [
        |       |               |       |
        @  ===  .  === T>S ===  .  ===  +S
       """),
-    solution: "EEENWNWNEEES",
-    star_route: "EEENWWWNNEEEES",
+    hint_directions: "EEENWNWNEEES",
+    star_directions: "EEENWWWNNEEEES",
     most_breath: 5,
   },
   // Number 20
@@ -360,8 +360,8 @@ pub const small: List<Party> = [
        |       |       |               |
        B+ ===  .       .  === E+S ===  .
       """),
-    solution: "EENWWNEEEES",
-    star_route: "SENEENWWWNEEEES",
+    hint_directions: "EENWWNEEEES",
+    star_directions: "SENEENWWWNEEEES",
     most_breath: 6,
   },
   // Number 21
@@ -378,8 +378,8 @@ pub const small: List<Party> = [
        |       |       |               |
        @  ===  .  === W>C ===  .  ===  -M
       """),
-    solution: "NNNEEEESWSE",
-    star_route: "NNNEESWSESEEN",
+    hint_directions: "NNNEEEESWSE",
+    star_directions: "NNNEESWSESEEN",
     most_breath: 5,
   },
   // Number 22
@@ -396,8 +396,8 @@ pub const small: List<Party> = [
        |                       |       |
       B>R ===  .  === E+R ===  .  ===  -S
       """),
-    solution: "SSEEENENWWNEE",
-    star_route: "ESWSEEEENWNWNEE",
+    hint_directions: "SSEEENENWWNEE",
+    star_directions: "ESWSEEEENWNWNEE",
     most_breath: 5,
   },
   // Number 23
@@ -414,8 +414,8 @@ pub const small: List<Party> = [
        |       |       |       |       |
       H>D ===  .  ===  .      C>R ===  .
       """),
-    solution: "NNEESESSENN",
-    star_route: "SENNNESESSENN",
+    hint_directions: "NNEESESSENN",
+    star_directions: "SENNNESESSENN",
     most_breath: 5,
   },
   // Number 24
@@ -432,8 +432,8 @@ pub const small: List<Party> = [
        |       |       |       |       |
       B>G ===  .      D>T ===  .  === B>Q
       """),
-    solution: "SENNWNEEEESS",
-    star_route: "SENNWNEEESSSEN",
+    hint_directions: "SENNWNEEEESS",
+    star_directions: "SENNWNEEESSSEN",
     most_breath: 5,
   },
   // Number 25
@@ -450,8 +450,8 @@ pub const small: List<Party> = [
        |       |       |       |       |
        .  === C>W ===  .  === B+S ===  .
       """),
-    solution: "SSSENNEESENN",
-    star_route: "ESSWSEEENNWNEE",
+    hint_directions: "SSSENNEESENN",
+    star_directions: "ESSWSEEENNWNEE",
     most_breath: 5,
   },
   // Number 26
@@ -468,8 +468,8 @@ pub const small: List<Party> = [
        |                       |       |
        -S ===  .  === A>E ===  .  ===  -D
       """),
-    solution: "SEEENNWWWNEEEE",
-    star_route: "SEEEENNWWWWNEEEE",
+    hint_directions: "SEEENNWWWNEEEE",
+    star_directions: "SEEEENNWWWWNEEEE",
     most_breath: 6,
   },
   // Number 27
@@ -486,8 +486,8 @@ pub const small: List<Party> = [
        |       |       |       |       |
       I+C ===  .  === D>R      .  === R>F
       """),
-    solution: "SESWSEENEENN",
-    star_route: "SESWSEENESENNN",
+    hint_directions: "SESWSEENEENN",
+    star_directions: "SESWSEENESENNN",
     most_breath: 6,
   },
   // Number 28
@@ -504,8 +504,8 @@ pub const small: List<Party> = [
        |       |       |       |       |
        @  ===  .  ===  .  === H>A ===  #
       """),
-    solution: "NENEENESSWSE",
-    star_route: "NENWNEEEESSWSE",
+    hint_directions: "NENEENESSWSE",
+    star_directions: "NENWNEEEESSWSE",
     most_breath: 6,
   },
   // Number 29
@@ -522,8 +522,8 @@ pub const small: List<Party> = [
        |       |               |       |
       O>I ===  .  ===  +R ===  .  === R>S
       """),
-    solution: "SEEEENWWNENE",
-    star_route: "SEEEENWNWWWNEEEE",
+    hint_directions: "SEEEENWWNENE",
+    star_directions: "SEEEENWNWWWNEEEE",
     most_breath: 7,
   },
   // Number 30
@@ -540,8 +540,8 @@ pub const small: List<Party> = [
        |       |               |       |
        .  === O>I ===  .  ===  -N ===  #
       """),
-    solution: "EESESWWWSEEEE",
-    star_route: "EESESWWNWSSEEEE",
+    hint_directions: "EESESWWWSEEEE",
+    star_directions: "EESESWWNWSSEEEE",
     most_breath: 6,
   },
   // Number 31
@@ -558,8 +558,8 @@ pub const small: List<Party> = [
        |       |       |       |       |
       N>F === P>C ===  .  ===  .  === E+S
       """),
-    solution: "NNEEEESWSSEN",
-    star_route: "NNEEEESWSWWSEEEN",
+    hint_directions: "NNEEEESWSSEN",
+    star_directions: "NNEEEESWSWWSEEEN",
     most_breath: 6,
   },
   // Number 32
@@ -576,8 +576,8 @@ pub const small: List<Party> = [
        |       |       |               |
       D>B ===  .  ===  -B ===  .  ===  S+
       """),
-    solution: "NNESSENNESSENN",
-    star_route: "NNEESSSEENWNEN",
+    hint_directions: "NNESSENNESSENN",
+    star_directions: "NNEESSSEENWNEN",
     most_breath: 6,
   },
   // Number 33
@@ -594,8 +594,8 @@ pub const small: List<Party> = [
        |       |       |               |
        @  ===  .      B>G ===  .  === G>Q
       """),
-    solution: "ENWNEESENNESS",
-    star_route: "ENWNEENESSWSEEN",
+    hint_directions: "ENWNEESENNESS",
+    star_directions: "ENWNEENESSWSEEN",
     most_breath: 6,
   },
   // Number 34
@@ -612,8 +612,8 @@ pub const small: List<Party> = [
        |                       |       |
        @  ===  .  ===  .  === R>A ===  #
       """),
-    solution: "NNENEEESWSES",
-    star_route: "NNENEEESWWSESE",
+    hint_directions: "NNENEEESWSES",
+    star_directions: "NNENEEESWWSESE",
     most_breath: 6,
   },
   // Number 35
@@ -630,8 +630,8 @@ pub const small: List<Party> = [
        |                               |
        .  === M>F ===  .  ===  +D ===  #
       """),
-    solution: "EEESWWWSSEEEE",
-    star_route: "EEEESWSWNWWSSEEEE",
+    hint_directions: "EEESWWWSSEEEE",
+    star_directions: "EEEESWSWNWWSSEEEE",
     most_breath: 7,
   },
   // Number 36
@@ -648,8 +648,8 @@ pub const small: List<Party> = [
        |       |       |       |       |
        @  ===  .  === D>L ===  .  === E+L
       """),
-    solution: "NNNEESSESENNN",
-    star_route: "NNNESSSENESENNN",
+    hint_directions: "NNNEESSESENNN",
+    star_directions: "NNNESSSENESENNN",
     most_breath: 6,
   },
   // Number 37
@@ -666,8 +666,8 @@ pub const small: List<Party> = [
        |       |                       |
        @  ===  .  ===  .  ===  -M ===  #
       """),
-    solution: "NENWNEEESSES",
-    star_route: "NENWNEESSENNESSS",
+    hint_directions: "NENWNEEESSES",
+    star_directions: "NENWNEESSENNESSS",
     most_breath: 7,
   },
   // Number 38
@@ -684,8 +684,8 @@ pub const small: List<Party> = [
        |       |               |       |
        @  ===  .  ===  .  ===  -T ===  #
       """),
-    solution: "NENNESENESSS",
-    star_route: "NENWNEESSENNESSS",
+    hint_directions: "NENNESENESSS",
+    star_directions: "NENWNEESSENNESSS",
     most_breath: 7,
   },
   // Number 39
@@ -702,8 +702,8 @@ pub const small: List<Party> = [
        |       |                       |
        .  === E+S ===  .  ===  .  ===  #
       """),
-    solution: "NEEEESWSWWSEEE",
-    star_route: "NEEEESWSWWWSEEEE",
+    hint_directions: "NEEEESWSWWSEEE",
+    star_directions: "NEEEESWSWWWSEEEE",
     most_breath: 6,
   },
   // Number 40
@@ -720,8 +720,8 @@ pub const small: List<Party> = [
        |       |       |       |       |
        .  ===  -R ===  .  === S>R ===  #
       """),
-    solution: "SSEENNEESWSSE",
-    star_route: "ESSWSEENNNEESWSSE",
+    hint_directions: "SSEENNEESWSSE",
+    star_directions: "ESSWSEENNNEESWSSE",
     most_breath: 7,
   },
 ]

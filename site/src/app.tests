@@ -3,7 +3,8 @@ import ./helpers {
   caption, choose, draw, is_in_window, map, march_to_end, open_surprise, path_of, point_at_corner,
   road_drawn, stands_on, to_keel, to_kit,
 }
-import ./rules/parties { eight_towns, surprises }
+import ./rules/eight_towns { eight_towns }
+import ./rules/parties { surprises }
 
 with test_tabs
 

@@ -6,7 +6,9 @@ import ./helpers {
   caption, draw, long_road_in_113, map, march_to_end, ninth_flag, open_surprise, open_touch_screen,
   path_of, point_at_corner, position_of, road_drawn, seven_breaths, to_kit,
 }
-import ./rules/parties { Party, eight_towns, surprises }
+import ./rules/eight_towns { eight_towns }
+import ./rules/parties { surprises }
+import ./rules/party { Party }
 import ./rules/road { Road }
 
 with test_tabs

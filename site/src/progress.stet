@@ -1,8 +1,10 @@
 // Which parties have been won, and with how much breath. It's kept in the browser.
 import storage
 import ./rules/blasts { Blast, Blasts }
+import ./rules/eight_towns { eight_towns }
 import ./rules/numbering { numbers, party_numbered }
-import ./rules/parties { Party, eight_towns, surprises }
+import ./rules/parties { surprises }
+import ./rules/party { Party }
 
 live saved = storage.slot("blasts", Blasts())
 

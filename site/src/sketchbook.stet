@@ -3,7 +3,8 @@
 import ./art/hand { Hand }
 import ./art/sketch { Point }
 import ./art/tracing
-import ./rules/parties { Party, parties }
+import ./rules/parties { parties }
+import ./rules/party { Party }
 import ./rules/road { Refusal, Road }
 import ./rules/town { Heading }
 

@@ -1,23 +1,24 @@
 // The wins that are saved. Only this file can make or change one.
 import json { Json }
 import ./parade
-import ./parties { Party }
+import ./parties { is_in_game }
+import ./party { Party }
 import ./road { Road }
 
 // A road that blows out a party's candles. No other parade can be made into one.
 pub type Blast { pub readonly party: Party, pub readonly road: Road, pub readonly breath: Int }
-  claim @party.is_in_game() and @road.town == @party.town
+  claim is_in_game(@party) and @road.town == @party.town
   claim parade.march(@party.birthday, @road).ending == :blast
   claim parade.march(@party.birthday, @road).breath == @breath
 
 pub fn Blast.along(party: Party, road: Road) -> Blast? {
   spec is_won = road.town == party.town and parade.march(party.birthday, road).ending == :blast
-  claim (result is not none) == (party.is_in_game() and is_won)
+  claim (result is not none) == (is_in_game(party) and is_won)
   claim if result is some(blast) {
     identical(blast.party, party) and identical(blast.road, road)
   }
 
-  if not party.is_in_game() or road.town != party.town { return none }
+  if not is_in_game(party) or road.town != party.town { return none }
   outcome = parade.march(party.birthday, road)
   if outcome.ending != :blast { return none }
   Blast { party, road, breath: outcome.breath }

@@ -1,6 +1,8 @@
 // A party's index is its position in `parties`, from 0, and players never see it. A number is what
 // they know a surprise party by, from 1, and is always a Surprise.
-import ./parties { Party, eight_towns, parties, surprises }
+import ./eight_towns { eight_towns }
+import ./parties { parties, surprises }
+import ./party { Party }
 
 pub const surprise_count = 120
 

@@ -1,7 +1,7 @@
 import ./dictionary
 import ./nonsense
-import ./parade { Parade }
-import ./town { Heading }
+import ./parade { Birthday, Parade }
+import ./town { Heading, Town }
 import ./words { Host }
 
 // Tries every road from here on, as far as its parade would get or could still win.
@@ -122,7 +122,7 @@ fn shortest_roads(town: Town) -> List<Road> {
   roads.filter(road => road.reaches_cake())
 }
 
-expect shortest_roads(little_knocking.town).map(road => road.directions())
+expect shortest_roads(parties[0].town).map(road => road.directions())
   == ["ESEESE", "ESESEE", "SEEESE", "SEESEE", "SSEEEE"]
 
 test "no shortest road wins a surprise party" {

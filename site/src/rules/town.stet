@@ -38,7 +38,7 @@ pub fn Town.has_street(self, a: Corner, b: Corner) -> Bool {
 const sign_width = 3
 const block_width = 8
 
-// Reads a plan like those in parties.stet, where @ is the start and # is the cake.
+// Reads a plan like those in eight_towns.stet, where @ is the start and # is the cake.
 pub fn Town.parse(plan: Str) -> Town {
   lines = plan.lines()
   rows = (lines.size + 1) / 2

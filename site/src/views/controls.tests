@@ -3,7 +3,9 @@ import ../helpers {
   caption, choose, five_breaths, is_in_window, march_to_end, open_surprise, road_drawn,
   surprise_shown, tally, to_kit, win_by_hints,
 }
-import ../rules/parties { Party, eight_towns, surprises }
+import ../rules/eight_towns { eight_towns }
+import ../rules/parties { surprises }
+import ../rules/party { Party }
 
 with test_tabs
 

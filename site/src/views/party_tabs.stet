@@ -3,7 +3,7 @@
 import widgets/tabs
 import ../game
 import ../progress
-import ../rules/parties { eight_towns }
+import ../rules/eight_towns { eight_towns }
 import ./pennant { Pennant, describe }
 
 const ninth_flag: Int = eight_towns.size

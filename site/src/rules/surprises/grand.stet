@@ -1,6 +1,6 @@
 // Surprise parties 81 to 120. tools/planner proposed the towns, and they were named by hand.
 import ../parade { Birthday }
-import ../parties { Party }
+import ../party { Party }
 import ../town { Town }
 
 pub const grand: List<Party> = [

@@ -1,6 +1,6 @@
 // Surprise parties 41 to 80. tools/planner proposed the towns, and they were named by hand.
 import ../parade { Birthday }
-import ../parties { Party }
+import ../party { Party }
 import ../town { Town }
 
 pub const middling: List<Party> = [

@@ -1,6 +1,6 @@
 // Surprise parties 1 to 40. tools/planner proposed the towns, and they were named by hand.
 import ../parade { Birthday }
-import ../parties { Party }
+import ../party { Party }
 import ../town { Town }
 
 pub const small: List<Party> = [

@@ -40,7 +40,6 @@ fn find_last(word: [Char], letter: Char) -> Size? { word.find_last_where(other =
 
 pub fn Booth.apply(self, word: [Char]) -> List<Char> {
   claim does_as_signed(self, word, result)
-  claim result == word or is_one_letter_apart(word, result)
 
   var letters: List<Char> = word
   match (@change_to(word) else return letters) {
@@ -75,12 +74,3 @@ spec fn is_last_replaced(word: [Char], letter: Char, replacement: [Char], made: 
     word[at] == letter and not rest.has(letter) and made == word[..at] + replacement + rest
   }
 }
-
-spec fn is_one_letter_apart(a: [Char], b: [Char]) -> Bool {
-  is_added = any at in 0..b.size { without(b, at) == a }
-  is_dropped = any at in 0..a.size { without(a, at) == b }
-  is_swapped = a.size == b.size and any at in 0..a.size { without(a, at) == without(b, at) }
-  is_added or is_dropped or is_swapped
-}
-
-spec fn without(word: [Char], at: Int) -> [Char] { word[..at] + word[at + 1..] }

@@ -27,26 +27,20 @@ pub fn is_in_game(party: Party) -> Bool {
   parties.any(first => first.allows_candles(candles) and first.with_candles(candles) == party)
 }
 
-// The build draws each hinted road, and marches it by the game's own rules.
-const can_every_town_be_won: Bool = parties.all(is_solved)
-
-claim can_every_town_be_won
-
-fn is_solved(party: Party) -> Bool {
-  parade.march(party.birthday, party.hinted_road()).ending == :blast
-}
-
-// The same goes for each cake that a party's can grow to.
+// The build marches the hinted road by the game's own rules, for each party's first cake and every
+// one that it can grow to.
 const can_every_cake_be_blown_out: Bool = parties.all(is_every_cake_solved)
 
 claim can_every_cake_be_blown_out
 
 fn is_every_cake_solved(party: Party) -> Bool {
   for candles in party.birthday.candles..=party.most_breath {
-    if not is_solved(party.with_candles(candles)) { return false }
+    lit = party.with_candles(candles)
+    if parade.march(lit.birthday, lit.hinted_road()).ending != :blast { return false }
   }
 
-  true
+  // Otherwise the loop would have tried no cake at all.
+  party.birthday.candles <= party.most_breath
 }
 
 const can_every_star_be_earned: Bool = parties.all(earns_its_star)

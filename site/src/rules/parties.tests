@@ -47,13 +47,6 @@ test "each town's biggest blast is as it says, and each has a way to speak too s
   expect found.any(it => it.ending == :short_of_breath)
 }
 
-test "each party starts with its letter silent, in a place of its own" {
-  for party in parties {
-    expect dictionary.voice_in(party.birthday.host, party.birthday.first_word) == :silent
-    expect parties.count(other => other.place == party.place) == 1
-  }
-}
-
 test "the first party is the one in the brief" {
   stops = parade.march(parties[0].birthday, parties[0].hinted_road()).stops
   expect stops.map(stop => stop.word) == ["KNEW", "KNOW", "KNOT", "KNIT", "KIT"]

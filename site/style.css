@@ -2,7 +2,8 @@
 
 @palette { color: #d3352b; gray: warm }
 
-/* Each view's own styles are beside it in src/views. */
+/* This has what all the views share, and the page's frame from src/app.stet. Each view in src/views
+   has its own styles beside it. */
 :root {
   color-scheme: light;
   --ink: #372f45;
@@ -23,6 +24,10 @@
   /* This gives a box the uneven corners of one that's drawn by hand. */
   --hand-drawn: 225px 14px 205px 16px / 16px 205px 14px 225px;
   --lifted: 0 1px 2px #5a401c33, 0 8px 20px -8px #5a401c66;
+
+  /* In a wide window, the invitation, the notebook and any notice share a column by the picture. */
+  --notebook-width: 19.75rem;
+  --notebook-gap: 1.25rem;
 }
 
 html, body { background: var(--desk); color: var(--ink); }
@@ -55,9 +60,16 @@ button:not([role="tab"], .plain, .primary, :disabled):hover { background: #fff3c
 
 /* The page is as wide as lets the whole picture and its buttons fit the window's height. */
 main {
-  max-width: max(58rem, (100dvh - 11.5rem) * 1000 / 720 + 23rem);
+  --page-edge: 1rem;
+
+  /* The header, the caption and its buttons take this much height, with a little to spare. */
+  --above-and-below-picture: 11.5rem;
+  --beside-picture: calc(var(--notebook-gap) + var(--notebook-width) + 2 * var(--page-edge));
+  --picture-width: calc((100dvh - var(--above-and-below-picture)) * 1000 / 720);
+
+  max-width: max(58rem, var(--picture-width) + var(--beside-picture));
   margin: auto;
-  padding: 0.75rem 1rem;
+  padding: 0.75rem var(--page-edge);
 }
 
 main > header {
@@ -72,36 +84,11 @@ h1 .red { font-size: 1.8em; --lettering-weight: 11; }
 
 .tools { display: flex; gap: 0.4rem; }
 
-[role="tablist"] {
-  flex: 0 1 23rem;
-  gap: 0;
-  margin-left: auto;
-  padding: 0;
-  overflow: visible;
-  border: 0;
-  box-shadow: none;
-}
-
-[role="tab"] {
-  flex: 1;
-  min-width: 0;
-  height: auto;
-  margin: 0;
-  padding: 0;
-  border: 0;
-  background: none;
-  box-shadow: none;
-  transform-origin: top;
-  transition: rotate 0.2s;
-}
-
-[role="tab"]:hover { rotate: 5deg; }
-
 .party {
   display: grid;
   /* A long notebook stretches only the last row, so that it can't push the buttons down. */
-  grid-template: "stage invitation" auto "stage notebook" auto "controls notebook" 1fr / minmax(0, 1fr) 19.75rem;
-  gap: 0.75rem 1.25rem;
+  grid-template: "stage invitation" auto "stage notebook" auto "controls notebook" 1fr / minmax(0, 1fr) var(--notebook-width);
+  gap: 0.75rem var(--notebook-gap);
   margin: 0;
   padding: 0;
 }
@@ -137,11 +124,10 @@ h1 .red { font-size: 1.8em; --lettering-weight: 11; }
 @media (width < 58rem) {
   main > header { flex-wrap: wrap; justify-content: space-between; column-gap: 0.5rem; }
   h1 { font-size: min(1.45rem, 3.9vw); }
-  [role="tablist"] { order: 1; margin-inline: auto; }
   .party { grid-template: "invitation" "stage" "controls" "notebook" / minmax(0, 1fr); }
 
   /* A finger on the picture draws and doesn't scroll, so all of it has to fit on the screen. */
-  .stage { justify-self: center; width: min(100% + 2rem, 94dvh * 1000 / 720); }
+  .stage { justify-self: center; width: min(100% + 2 * var(--page-edge), 94dvh * 1000 / 720); }
 }
 
 /* Stet's notice, which says that a save has failed. It floats, so that it can't move the map under a
@@ -149,8 +135,8 @@ h1 .red { font-size: 1.8em; --lettering-weight: 11; }
 #notices {
   position-visibility: always;
   inset: auto auto 1rem anchor(--stage right);
-  width: 19.75rem;
-  margin: 0 0 0 1.25rem;
+  width: var(--notebook-width);
+  margin: 0 0 0 var(--notebook-gap);
   padding: 0 0.6rem;
   font-size: 0.9rem;
 }

@@ -15,6 +15,7 @@ const flags: List<Int> = List.filled_by(ninth_flag + 1, i => i)
 pub view PartyTabs() {
   <tabs.Tabs
     id="parties"
+    class="flags"
     aria-label="Parties"
     items={flags}
     selected={if game.surprise is none { game.party_index } else { ninth_flag }}

@@ -1,4 +1,4 @@
-// A booth, as it's drawn on the map.
+// A booth, as it's drawn on the map and in How to play.
 import ../art/sketch { Crayon, Point }
 import ../rules/booth { Booth }
 import ../story
@@ -22,13 +22,14 @@ fn awning_color(booth: Booth) -> Crayon {
   }
 }
 
+// Its tooltip shows only in How to play, since on the map the veil lies over the booths.
 pub view Stall(booth: Booth, at: Point, is_on_road: Bool = false) {
   <g
     class="booth {awning_color(booth).name}"
     class.on-road={is_on_road}
     transform="translate({at.svg()})"
     role="img"
-    data-tip={if not is_on_road { story.describe_booth(booth) }}
+    data-tip={story.describe_booth(booth)}
     aria-label={story.describe_booth(booth)}
   >
     <path class="counter" d="M-47 -28 L-48 28 Q0 32 48 29 L47 -28 Z"/>
